@@ -1,0 +1,26 @@
+# Notes
+
+## Open questions for the owner
+SPEC.md is silent on these. Each has the answer that the program uses today.
+
+1. **Does the outer limit also bind a finished set?** Yes. A set that finishes late gets only what's
+   left of the limit. Otherwise a team with a finished set could publish its own data on the spot,
+   just by reporting a failure that made the set unfinished again.
+2. **When does the outer limit start?** On the first day that the set has any data. So a repeat
+   that's delivered after the limit is public at once, even if the delay was the observatory's fault.
+3. **Who wins when teams share an observation?** The policy chooses the earliest or the latest of
+   their dates. Under `earliest`, one team's waiver publishes the shared data. Under `latest`, the
+   outer limit of either set still does.
+4. **What does a waiver give up?** There are two kinds: a set's exclusive access, and a set's right
+   to further tries at one observation. Neither can be taken back.
+5. **Does a repeat that's never taken up delay release?** Yes. The set is unfinished until the team
+   waives the repeat or its time to ask runs out, and the full period runs from then.
+
+## Rules that must always hold
+1. Data that has become public never becomes private again.
+2. An unfinished set never stays private beyond the policy's outer limit.
+3. Each failed observation earns at most one open repeat, and only when the cause qualifies.
+4. Until my data is public, only the teams whose sets include it can read it.
+5. I get my whole exclusive period, unless a waiver or an outer limit ends it.
+6. If I ask in time for a repeat that I've earned, I get it, and no other team can waive it for me.
+7. An event that's refused or declined changes no release date and no repeat.

@@ -1,0 +1,27 @@
+// The terms that the operations center sets.
+import json { Json }
+
+// The name of a team, a set, an observation or a cause. Names are compared exactly.
+pub type Name = Text where not it.is_blank(), "can't be blank"
+
+// No span is longer than the calendar, which runs from the year 0 to 9999.
+pub type Days = Int where 0 <= it <= 3_652_424
+
+// Which set's date applies to an observation that's in several.
+pub type Sharing = earliest | latest
+
+pub data Policy {
+  exclusive_days: Days,    // counted from the day that a set is complete
+  outer_limit_days: Days,  // counted from the day that a set first has data
+  request_days: Days,      // to ask for a repeat, counted from the report of the failure
+  shared_release: Sharing,
+
+  // This lists every cause, so that a misspelled one is noticed and doesn't cost a team its repeat.
+  earns_repeat: Map<Name, Bool>,
+} where exclusive_days <= outer_limit_days, "outer_limit_days can't be less than exclusive_days"
+
+pub Policy is Json
+
+pub fn Policy.parse(source: [u8]) -> Policy { json.decode_strict<Policy>(source) }
+
+pub fn Policy.qualifies(self, cause: Str) -> Bool { @earns_repeat.get(cause) == true }

@@ -1,0 +1,25 @@
+const sample = """
+  \{"exclusive_days": 365, "outer_limit_days": 730, "request_days": 90, "shared_release": "latest",
+   "earns_repeat": \{"guide_star": true, "wrong_target": false}}
+  """
+
+fn complaint(source: Str) -> Text {
+  _ = Policy.parse(source) catch e { return "{e}" }
+  "accepted"
+}
+
+test "only the causes that the policy marks earn a repeat" {
+  policy = Policy.parse(sample)
+  expect policy.qualifies("guide_star")
+  expect not policy.qualifies("wrong_target") and not policy.qualifies("unlisted")
+}
+
+test "a policy that makes no sense is refused" {
+  expect complaint(sample.replace("730", "365")) == "accepted"
+  expect complaint(sample.replace("730", "364")).contains("can't be less than exclusive_days")
+  expect complaint(sample.replace("90", "-1")).contains("request_days")
+  expect complaint(sample.replace("latest", "last")).contains("shared_release")
+  expect complaint(sample.replace("request_days", "request_dais")).contains("request_da")
+  expect complaint(sample.replace("wrong_target", " ")).contains("blank")
+  expect complaint(sample.replace("wrong_target", "guide_star")).contains("appears twice")
+}

@@ -1,0 +1,75 @@
+// A team's set of linked observations, which share one period of exclusive access.
+import ./days { Day }
+import ./policy { Name, Policy, Sharing }
+
+pub data LinkedSet {
+  team: Name,
+  observations: List<Name>,
+  linked: Day,
+
+  // The first day that the set had data, which starts its outer limit.
+  started: Day? = none,
+
+  // This is none while an observation is awaited. It's in the future while the set is only waiting
+  // for the time to ask for a repeat to run out.
+  completion: Int? = none,
+
+  // The day that the team gave up its exclusive access.
+  waived: Day? = none,
+}
+
+// What decides the end of a set's exclusive access.
+pub type Basis = period | outer_limit | waiver
+
+// `end` is the first day on which the set no longer keeps data private.
+pub data Term { end: Day, basis: Basis }
+
+pub fn LinkedSet.outer_limit(self, policy: Policy) -> Day? {
+  (try @started) + policy.outer_limit_days
+}
+
+// A set has no term until it has data.
+pub fn LinkedSet.term(self, policy: Policy) -> Term? {
+  claim (result is none) == (@started is none)
+  claim if result is some(term) and @started is some(started) {
+    // Nothing takes the end past the outer limit, a waiver or the end of the period.
+    term.end <= started + policy.outer_limit_days
+      and (if @waived is some(day) { term.end <= day })
+      and (if @completion is some(day) { term.end <= day + policy.exclusive_days })
+  }
+
+  // And nothing else ends it.
+  claim if result is some(term) and @started is some(started) {
+    match term.basis {
+      :period => @completion is some(day) and term.end == day + policy.exclusive_days
+      :outer_limit => term.end == started + policy.outer_limit_days
+      :waiver => @waived == term.end
+    }
+  }
+
+  var term = Term { end: try @outer_limit(policy), basis: :outer_limit }
+  if @completion is some(day) and day + policy.exclusive_days <= term.end {
+    term = Term { end: day + policy.exclusive_days, basis: :period }
+  }
+
+  if @waived is some(day) and day < term.end { term = Term { end: day, basis: :waiver } }
+
+  term
+}
+
+// Chooses the release day of an observation from the ends of its sets' terms.
+pub fn shared_end(ends: [Day], sharing: Sharing) -> Day {
+  require not ends.is_empty()
+
+  claim ends.has(result)
+  claim every end in ends {
+    if sharing is :earliest { result <= end } else { result >= end }
+  }
+
+  chosen = match sharing {
+    :earliest => ends.min()
+    :latest => ends.max()
+  }
+
+  chosen else panic("there's at least one set")
+}

@@ -1,0 +1,142 @@
+// The attempts at one observation, and the repeats that their failures earn.
+import ./dataset { Dataset }
+import ./days { Day }
+import ./policy { Name, Policy }
+
+pub data Failure { day: Day, cause: Name }
+
+// An attempt can fail before its data arrives, after it, or with no data at all.
+pub data Attempt { dataset: Dataset? = none, failure: Failure? = none }
+
+pub type Observation {
+  // The first is the original, and the others are repeats.
+  pub readonly attempts: List<Attempt>,
+
+  // The sets that include it, each with the day that it gave up any further attempts.
+  pub readonly sets: Map<Name, Day?>,
+}
+  claim @attempts.size >= 1
+
+  // Only the last attempt can be awaited, so there's never more than one open repeat.
+  claim every at in 0..@attempts.size - 1 { @attempts[at].failure is not none }
+
+// Where the latest attempt stands.
+pub type Status =
+  | awaited      // the original has no outcome yet
+  | repeat_open  // a repeat was approved, and has no outcome yet
+  | succeeded
+  | earned_repeat(Int)  // a team may ask for it up to and including this day
+  | failed_for_good
+
+// Why an event that fits the history has no effect.
+pub table Declined    | message: Str {
+  already_delivered   | "its data was already delivered"
+  already_failed      | "its failure was already reported"
+  already_waived      | "the set already waived this"
+  not_failed          | "the observation hasn't failed"
+  repeat_already_open | "a repeat is already open"
+  cause_not_eligible  | "the cause doesn't earn a repeat"
+  too_late            | "the time to ask for a repeat has run out"
+}
+
+pub fn Observation.new(set: Name) -> Observation {
+  Observation { attempts: [Attempt {}], sets: Map.of_pairs([(set, none)]) }
+}
+
+pub fn Observation.join(edit self, set: Name) {
+  require not @sets.has(set)
+
+  @sets[set] = none
+}
+
+pub fn Observation.status(self, policy: Policy) -> Status {
+  latest = @attempts[@attempts.size - 1]
+  if latest.failure is some(failure) {
+    if not policy.qualifies(failure.cause) { return :failed_for_good }
+    return :earned_repeat(failure.day + policy.request_days)
+  }
+
+  if latest.dataset is not none { return :succeeded }
+  if @attempts.size == 1 { :awaited } else { :repeat_open }
+}
+
+// `at` is the attempt's position, so the original is 0.
+pub fn Observation.deliver(edit self, at: Size, dataset: Dataset) -> Declined? {
+  require at < @attempts.size
+
+  if @attempts[at].dataset is not none { return :already_delivered }
+  @attempts[at].dataset = dataset
+  none
+}
+
+// The first report stands, so that a second can't extend the time to ask or change the cause.
+pub fn Observation.report_failure(edit self, at: Size, failure: Failure) -> Declined? {
+  require at < @attempts.size
+
+  if @attempts[at].failure is not none { return :already_failed }
+  @attempts[at].failure = failure
+  none
+}
+
+// Says why `set` can't have a new repeat today, or returns none if it can.
+fn Observation.refusal(self, set: Name, policy: Policy, today: Day) -> Declined? {
+  require @sets.has(set)
+
+  if @sets[set] is not none { return :already_waived }
+  match @status(policy) {
+    :awaited | :succeeded => :not_failed
+    :repeat_open => :repeat_already_open
+    :failed_for_good => :cause_not_eligible
+    :earned_repeat(request_by) => if today > request_by { :too_late } else { none }
+  }
+}
+
+// The repeat serves every set that includes the observation, whichever of them asked.
+pub fn Observation.request_repeat(edit self, set: Name, policy: Policy, today: Day) -> Declined? {
+  require @sets.has(set)
+
+  if @refusal(set, policy, today) is some(reason) { return reason }
+  @attempts.push(Attempt {})
+  none
+}
+
+// A set can give up a repeat that's open, or one that it could still ask for.
+pub fn Observation.waive_repeat(edit self, set: Name, policy: Policy, today: Day) -> Declined? {
+  require @sets.has(set)
+
+  refusal = @refusal(set, policy, today)
+  if refusal is not none and refusal != :repeat_already_open { return refusal }
+  @sets[set] = today
+  none
+}
+
+pub fn Observation.has_data(self) -> Bool { @attempts.any(attempt => attempt.dataset is not none) }
+
+// Returns the day from which `set` has nothing more to wait for here, if nothing else happens, or
+// none while it's waiting for an attempt.
+pub fn Observation.settled(self, set: Name, policy: Policy) -> Int? {
+  require @sets.has(set)
+
+  var day: Int = @sets[set] else try @outcome_day(policy)
+
+  // Data from a failed attempt can arrive late, and it gets the whole period too.
+  for attempt in @attempts {
+    if attempt.dataset is some(dataset) { day = max(day, dataset.delivered) }
+  }
+
+  day
+}
+
+fn Observation.outcome_day(self, policy: Policy) -> Int? {
+  if @status(policy) is :earned_repeat(request_by) { return request_by + 1 }
+
+  // The delivery comes first, so that a failure that earns nothing can't restart the period.
+  latest = @attempts[@attempts.size - 1]
+  latest.dataset?.delivered else latest.failure?.day
+}
+
+pub fn Observation.reschedule(edit self, wanted: Day, today: Day) {
+  for edit attempt in @attempts {
+    if edit attempt.dataset is some(dataset) { dataset.reschedule(wanted, today) }
+  }
+}

@@ -3,9 +3,10 @@ import time
 
 pub type Day = time.DayNumber
 
-// This is 9999-12-31.
+// The ends of the calendar.
+pub const first_day = -719_528
 pub const last_day = 2_932_896
 
 pub fn date_of(day: Day) -> time.Date { time.Date.from_day_number(day) }
 
-expect "{date_of(last_day)}" == "9999-12-31"
+expect "{date_of(first_day)} {date_of(last_day)}" == "0000-01-01 9999-12-31"

@@ -1,4 +1,6 @@
-import ./policy { Policy, Sharing }
+import ./days { Day, date_of }
+import ./history { AccessWaiver, Delivery, Event, FailureReport, Link, Repeat }
+import ./policy { Name, Policy, Sharing }
 
 // The spans are short, so that a test's days are easy to add up.
 pub fn short_policy(shared_release: Sharing = :latest) -> Policy {
@@ -9,4 +11,28 @@ pub fn short_policy(shared_release: Sharing = :latest) -> Policy {
     shared_release,
     earns_repeat: Map.of_pairs([("guide_star", true), ("wrong_target", false)]),
   }
+}
+
+pub fn link(day: Day, set: Name, team: Name, observations: List<Name>) -> Event {
+  Event { date: date_of(day), action: :link(Link { set, team, observations }) }
+}
+
+pub fn delivery(day: Day, observation: Name, attempt: Int = 1) -> Event {
+  Event { date: date_of(day), action: :delivery(Delivery { observation, attempt }) }
+}
+
+pub fn failure(day: Day, observation: Name, cause: Name, attempt: Int = 1) -> Event {
+  Event { date: date_of(day), action: :failure(FailureReport { observation, attempt, cause }) }
+}
+
+pub fn request_repeat(day: Day, set: Name, observation: Name) -> Event {
+  Event { date: date_of(day), action: :request_repeat(Repeat { set, observation }) }
+}
+
+pub fn waive_repeat(day: Day, set: Name, observation: Name) -> Event {
+  Event { date: date_of(day), action: :waive_repeat(Repeat { set, observation }) }
+}
+
+pub fn waive_access(day: Day, set: Name) -> Event {
+  Event { date: date_of(day), action: :waive_access(AccessWaiver { set }) }
 }

@@ -1,0 +1,216 @@
+// The state of every set and observation, which moves forward one event at a time.
+//
+// Each dataset holds the day that it becomes public if nothing else happens. So the passing of time
+// changes nothing but `today`, and only an event can move a release.
+import time
+import ./dataset { Dataset }
+import ./days { Day, date_of, first_day, last_day }
+import ./history { Action, Delivery, Event, FailureReport, Link, Repeat }
+import ./linked_set { LinkedSet, shared_end }
+import ./observation { Declined, Failure, Observation }
+import ./policy { Name, Policy }
+
+pub type Archive {
+  pub readonly policy: Policy,
+  pub readonly today: Day,
+  pub readonly sets: Map<Name, LinkedSet> = Map(),
+  pub readonly observations: Map<Name, Observation> = Map(),
+}
+
+// Why an event doesn't fit the history so far.
+pub type Problem =
+  | backdated(reached: time.Date)
+  | past_the_calendar
+  | set_exists(set: Name)
+  | listed_twice(observation: Name)
+  | unknown_set(set: Name)
+  | unknown_observation(observation: Name)
+  | unknown_attempt(observation: Name, attempt: Int)
+  | unknown_cause(cause: Name)
+  | not_in_set(observation: Name, set: Name)
+
+pub Problem is Shown {
+  fn text(self) -> Text {
+    match self {
+      :backdated(reached) => "the history has already reached {reached}"
+      :past_the_calendar => "the policy's limits would run past the year 9999"
+      :set_exists(set) => "set {set} already exists"
+      :listed_twice(name) => "observation {name} is listed twice"
+      :unknown_set(set) => "there's no set {set}"
+      :unknown_observation(name) => "no set includes observation {name}"
+      :unknown_attempt(name, attempt) => "observation {name} has no approved attempt {attempt}"
+      :unknown_cause(cause) => "the policy doesn't list the cause {cause}"
+      :not_in_set(name, set) => "set {set} doesn't include observation {name}"
+    }
+  }
+}
+
+pub fn Archive.new(policy: Policy) -> Archive { Archive { policy, today: first_day } }
+
+// Lets time pass. It never runs backward, since that could make public data private.
+pub fn Archive.advance(edit self, date: time.Date) fails Problem {
+  if date.day_number() < @today { fail :backdated(date_of(@today)) }
+  @today = date.day_number()
+}
+
+// Applies the next event. Returns the reason if it's declined, and then only the date moves on. If
+// it fails, nothing changes.
+pub fn Archive.record(edit self, event: Event) -> Declined? fails Problem {
+  longest_span = max(@policy.outer_limit_days, @policy.request_days)
+  if event.date.day_number() + longest_span > last_day { fail :past_the_calendar }
+  @check(event.action)
+  @advance(event.date)
+
+  match event.action {
+    :link(link) => @link(link)
+    :delivery(delivery) => @deliver(delivery)
+    :failure(report) => @report_failure(report)
+    :request_repeat(repeat) => @request_repeat(repeat)
+    :waive_repeat(repeat) => @waive_repeat(repeat)
+    :waive_access(waiver) => @waive_access(waiver.set)
+  }
+}
+
+// Checks every name in an action, so that applying it can't fail halfway.
+fn Archive.check(self, action: Action) fails Problem {
+  match action {
+    :link(link) => {
+      if @sets.has(link.set) { fail :set_exists(link.set) }
+      var seen = Set<Name>()
+      for name in link.observations {
+        if not seen.add(name) { fail :listed_twice(name) }
+      }
+    }
+    :delivery(delivery) => @check_attempt(delivery.observation, delivery.attempt)
+    :failure(report) => {
+      @check_attempt(report.observation, report.attempt)
+      if not @policy.earns_repeat.has(report.cause) { fail :unknown_cause(report.cause) }
+    }
+    :request_repeat(repeat) | :waive_repeat(repeat) => {
+      if not @sets.has(repeat.set) { fail :unknown_set(repeat.set) }
+      if @observations.get(repeat.observation)?.sets.has(repeat.set) != true {
+        fail :not_in_set(repeat.observation, repeat.set)
+      }
+    }
+    :waive_access(waiver) => if not @sets.has(waiver.set) { fail :unknown_set(waiver.set) }
+  }
+}
+
+fn Archive.check_attempt(self, name: Name, attempt: Int) fails Problem {
+  observation = @observations.get(name) else fail :unknown_observation(name)
+  if attempt > observation.attempts.size { fail :unknown_attempt(name, attempt) }
+}
+
+fn Archive.link(edit self, link: Link) -> Declined? {
+  // A set that joins data that's already here has data from today, and not from its delivery.
+  has_data = link.observations.any(name => @observations.get(name)?.has_data() == true)
+  @sets[link.set] = LinkedSet {
+    team: link.team,
+    observations: link.observations,
+    linked: @today,
+    started: if has_data { @today } else { none },
+  }
+
+  for name in link.observations {
+    if edit @observations.get(name) is some(observation) {
+      observation.join(link.set)
+    } else {
+      @observations[name] = Observation.new(link.set)
+    }
+  }
+
+  @sets[link.set].completion = @completion(link.set)
+  @reschedule(link.observations)
+  none
+}
+
+fn Archive.deliver(edit self, delivery: Delivery) -> Declined? {
+  edit observation = @observations[delivery.observation]
+  var deadline: Day = last_day
+  for name, _ in observation.sets {
+    edit set = @sets[name]
+    started = set.started else @today
+    set.started = started
+    deadline = min(deadline, started + @policy.outer_limit_days)
+  }
+
+  declined = observation.deliver(delivery.attempt - 1, Dataset.new(@today, deadline))
+  if declined is none { @update(delivery.observation) }
+  declined
+}
+
+fn Archive.report_failure(edit self, report: FailureReport) -> Declined? {
+  failure = Failure { day: @today, cause: report.cause }
+  declined = @observations[report.observation].report_failure(report.attempt - 1, failure)
+  if declined is none { @update(report.observation) }
+  declined
+}
+
+fn Archive.request_repeat(edit self, repeat: Repeat) -> Declined? {
+  declined = @observations[repeat.observation].request_repeat(repeat.set, @policy, @today)
+  if declined is none { @update(repeat.observation) }
+  declined
+}
+
+fn Archive.waive_repeat(edit self, repeat: Repeat) -> Declined? {
+  declined = @observations[repeat.observation].waive_repeat(repeat.set, @policy, @today)
+  if declined is none { @update(repeat.observation) }
+  declined
+}
+
+fn Archive.waive_access(edit self, set: Name) -> Declined? {
+  if @sets[set].waived is not none { return :already_waived }
+  @sets[set].waived = @today
+  @reschedule(@sets[set].observations)
+  none
+}
+
+// Brings up to date everything that depends on an observation that has changed.
+fn Archive.update(edit self, observation: Name) {
+  var affected: List<Name> = [observation]
+  for set in @observations[observation].sets.keys() {
+    completion = @completion(set)
+    if completion == @sets[set].completion { continue }
+    @sets[set].completion = completion
+    affected.extend(@sets[set].observations)
+  }
+
+  // This has to wait for all the sets, since a release on a stale date couldn't be undone.
+  @reschedule(affected)
+}
+
+fn Archive.completion(self, set: Name) -> Int? {
+  var day: Int = @sets[set].linked
+
+  // Observations are mostly made in order, so the last is the likeliest to end the search.
+  for name in reverse @sets[set].observations {
+    day = max(day, try @observations[name].settled(set, @policy))
+  }
+
+  day
+}
+
+fn Archive.reschedule(edit self, observations: [Name]) {
+  for name in observations {
+    edit observation = @observations[name]
+    if not observation.has_data() { continue }
+    ends = observation.sets.map((set, _) => {
+      (@sets[set].term(@policy) else panic("a set with data has a term")).end
+    })
+
+    observation.reschedule(shared_end(ends, @policy.shared_release), @today)
+  }
+}
+
+// Returns the dataset of an attempt, numbered from 1, or none if it hasn't been delivered.
+pub fn Archive.dataset(self, observation: Str, attempt: Int) -> Dataset? {
+  if attempt < 1 { return none }
+  @observations.get(observation)?.attempts.get(attempt - 1)?.dataset
+}
+
+// Says whether a team may read a dataset today. Nobody may read one that doesn't exist.
+pub fn Archive.may_read(self, team: Str, observation: Str, attempt: Int) -> Bool {
+  dataset = @dataset(observation, attempt) else return false
+  dataset.is_public(@today)
+    or @observations[observation].sets.any((set, _) => @sets[set].team == team)
+}

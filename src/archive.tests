@@ -1,0 +1,103 @@
+// The period is 10 days, the outer limit is 30, and a team has 5 days to ask for a repeat.
+import ./helpers {
+  delivery, failure, link, request_repeat, short_policy, waive_access, waive_repeat,
+}
+import ./policy { Sharing }
+
+// Starts with red's set "a" of x and y, and then records events that all have to be accepted.
+fn after(events: [Event], sharing: Sharing = :latest) -> Archive {
+  var archive = Archive.new(short_policy(sharing))
+  expect archive.record(link(0, "a", "red", ["x", "y"])) is none
+  for event in events { expect archive.record(event) is none }
+  archive
+}
+
+fn Archive.release(self, observation: Str, attempt: Int = 1) -> Day? {
+  @dataset(observation, attempt)?.release
+}
+
+test "a set is released together, a period after its last delivery" {
+  var archive = after([delivery(1, "x"), delivery(8, "y")])
+  expect archive.release("x") == 18 and archive.release("y") == 18
+  archive.advance(date_of(17))
+  expect archive.may_read("red", "x", 1) and not archive.may_read("blue", "x", 1)
+  archive.advance(date_of(18))
+  expect archive.may_read("blue", "x", 1)
+  expect not archive.may_read("red", "x", each(Int.min_value(), 0, 2))
+}
+
+test "an unfinished set is public at the outer limit, and so is whatever comes later" {
+  expect after([delivery(1, "x")]).release("x") == 31
+  archive = after([delivery(1, "x"), delivery(40, "y")])
+  expect archive.release("x") == 31 and archive.release("y") == 40
+}
+
+test "a qualifying failure reopens a set that's still private" {
+  reopened = [delivery(1, "x"), delivery(2, "y"), failure(11, "y", "guide_star")]
+  expect after(reopened).release("x") == 27
+  expect after(reopened + [waive_repeat(13, "a", "y")]).release("x") == 23
+  expect after(reopened + [request_repeat(13, "a", "y")]).release("x") == 31
+  expect after(reopened + [request_repeat(13, "a", "y"), delivery(15, "y", 2)]).release("x") == 25
+}
+
+test "a failure that's found after release keeps only the repeat private" {
+  archive = after([
+    delivery(1, "x"),
+    delivery(2, "y"),
+    failure(12, "y", "guide_star"),
+    request_repeat(12, "a", "y"),
+    delivery(14, "y", 2),
+  ])
+
+  expect archive.release("x") == 12 and archive.release("y") == 12 and archive.release("y", 2) == 24
+}
+
+test "a waiver of access publishes what's here and what's to come" {
+  archive = after([delivery(1, "x"), waive_access(3, "a"), delivery(5, "y")])
+  expect archive.release("x") == 3 and archive.release("y") == 5
+}
+
+test "a shared observation follows the policy, and doesn't move the rest of either set" {
+  events = [link(0, "b", "blue", ["y", "z"]), delivery(1, "x"), delivery(2, "y"), delivery(9, "z")]
+  sharing = each(Sharing.all)
+  archive = after(events, sharing)
+  expect archive.release("y") == if sharing is :earliest { 12 } else { 19 }
+  expect archive.release("x") == 12 and archive.release("z") == 19
+  expect archive.may_read(each("red", "blue"), "y", 1) and not archive.may_read("blue", "x", 1)
+}
+
+test "one team's waiver publishes shared data only under the earliest rule" {
+  events = [link(0, "b", "blue", ["x"]), delivery(1, "x"), waive_access(2, "a")]
+  expect after(events, :earliest).release("x") == 2 and after(events, :latest).release("x") == 11
+}
+
+test "a later set can't hold shared data past the first set's outer limit" {
+  archive = after([delivery(1, "x"), link(25, "b", "blue", ["x", "z"]), delivery(26, "z")])
+  expect archive.release("x") == 31 and archive.release("z") == 36
+}
+
+test "a set that joins public data leaves it public, and gets its own full limit" {
+  archive = after([delivery(1, "x"), link(50, "b", "blue", ["x", "z", "w"]), delivery(51, "z")])
+  expect archive.release("x") == 31 and archive.release("z") == 80
+}
+
+test "an event that doesn't fit the history changes nothing" {
+  var archive = after([delivery(5, "x")])
+  before = copy archive
+  expect archive.record(delivery(4, "y")) fails :backdated(_)
+  expect archive.advance(date_of(4)) fails :backdated(_)
+  expect archive.record(delivery(last_day - 29, "y")) fails :past_the_calendar
+  expect archive.record(link(6, "a", "blue", ["z"])) fails :set_exists("a")
+  expect archive.record(link(6, "b", "blue", ["z", "x", "z"])) fails :listed_twice("z")
+  expect archive.record(delivery(6, "z")) fails :unknown_observation("z")
+  expect archive.record(delivery(6, "x", 2)) fails :unknown_attempt("x", 2)
+  expect archive.record(failure(6, "x", "guidestar")) fails :unknown_cause("guidestar")
+  expect archive.record(request_repeat(6, "a", "z")) fails :not_in_set("z", "a")
+  expect archive.record(waive_repeat(6, "b", "x")) fails :unknown_set("b")
+  expect archive.record(waive_access(6, "b")) fails :unknown_set("b")
+  expect archive == before
+}
+
+test "a release can fall on the calendar's last day" {
+  expect after([delivery(last_day - 30, "x")]).release("x") == last_day
+}

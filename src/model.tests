@@ -1,0 +1,261 @@
+// Compares the library with a slow model that schedules nothing. The model lives through each day,
+// and asks of each dataset whether anything still keeps it private. It calls none of the library.
+import random
+import ./archive { Archive }
+import ./days { date_of }
+import ./helpers { delivery, failure, link, request_repeat, waive_access, waive_repeat }
+import ./history { Action, Event }
+import ./policy { Name, Policy, Sharing }
+import ./report { DatasetRow, Readers, RepeatRow, Report }
+
+data ModelSet {
+  name: Name,
+  team: Name,
+  observations: List<Name>,
+  given_up: List<Name> = [],
+  has_waived: Bool = false,
+  data_since: Int? = none,
+  complete_since: Int? = none,
+}
+
+data Try {
+  observation: Name,
+  number: Int,
+  delivered: Int? = none,
+  failed: (Int, Name)? = none,
+  public_since: Int? = none,
+}
+
+data Model { policy: Policy, today: Int = 0, sets: List<ModelSet> = [], tries: List<Try> = [] }
+
+fn Model.latest(self, observation: Name) -> Try {
+  @tries.last_where(one => one.observation == observation) else panic("it was linked")
+}
+
+fn Model.may_request(self, one: Try) -> Bool {
+  (day, cause) = one.failed else return false
+  cause == "guide_star" and @today - day <= @policy.request_days
+}
+
+fn Try.is_pending(self) -> Bool { @delivered is none and @failed is none }
+
+fn Model.is_waiting(self, set: ModelSet, observation: Name) -> Bool {
+  latest = @latest(observation)
+  not set.given_up.has(observation) and (latest.is_pending() or @may_request(latest))
+}
+
+fn Model.is_owed(self, set: ModelSet, observation: Name) -> Bool {
+  latest = @latest(observation)
+  set.observations.has(observation)
+    and @is_waiting(set, observation)
+    and (latest.number > 1 or latest.failed is not none)
+}
+
+fn Model.is_past_limit(self, set: ModelSet) -> Bool {
+  set.data_since is some(day) and @today - day >= @policy.outer_limit_days
+}
+
+fn Model.is_exclusive(self, set: ModelSet) -> Bool {
+  is_over = set.complete_since is some(day) and @today - day >= @policy.exclusive_days
+  not (is_over or set.has_waived or @is_past_limit(set))
+}
+
+// Notices what has become true since the last look.
+fn Model.look(edit self) {
+  for at in 0..@sets.size {
+    set = copy @sets[at]
+    has_data =
+      @tries.any(one => set.observations.has(one.observation) and one.delivered is not none)
+    is_complete = not set.observations.any(name => @is_waiting(set, name))
+    if has_data { @sets[at].data_since = set.data_since else @today }
+    @sets[at].complete_since = if is_complete { set.complete_since else @today } else { none }
+  }
+
+  for at in 0..@tries.size {
+    if @tries[at].delivered is none or @tries[at].public_since is not none { continue }
+    owners = @sets.filter(set => set.observations.has(@tries[at].observation))
+    holders = owners.count(set => @is_exclusive(set))
+    needed = if @policy.shared_release is :earliest { owners.size } else { 1 }
+    if holders < needed or owners.any(set => @is_past_limit(set)) {
+      @tries[at].public_since = @today
+    }
+  }
+}
+
+fn Model.next_day(edit self) {
+  @today += 1
+  @look()
+}
+
+fn Model.try_at(self, observation: Name, number: Int) -> Int? {
+  @tries.find_where(one => one.observation == observation and one.number == number)
+}
+
+fn Model.set_at(self, set: Name) -> Int? { @sets.find_where(one => one.name == set) }
+
+// Returns whether the action has an effect, or none if it doesn't fit the history.
+fn Model.apply(edit self, action: Action) -> Bool? {
+  match action {
+    :link(new) => {
+      if @set_at(new.set) is not none { return none }
+      @sets.push(ModelSet { name: new.set, team: new.team, observations: new.observations })
+      for observation in new.observations {
+        if @try_at(observation, 1) is none { @tries.push(Try { observation, number: 1 }) }
+      }
+    }
+    :delivery(sent) => {
+      at = try @try_at(sent.observation, sent.attempt)
+      if @tries[at].delivered is not none { return false }
+      @tries[at].delivered = @today
+      for edit set in @sets {
+        if set.observations.has(sent.observation) { set.complete_since = none }
+      }
+    }
+    :failure(report) => {
+      at = try @try_at(report.observation, report.attempt)
+      if @tries[at].failed is not none { return false }
+      @tries[at].failed = (@today, report.cause)
+    }
+    :request_repeat(asked) | :waive_repeat(asked) => {
+      at = try @set_at(asked.set)
+      if not @sets[at].observations.has(asked.observation) { return none }
+      if not @is_owed(@sets[at], asked.observation) { return false }
+      latest = @latest(asked.observation)
+      if action is :waive_repeat(_) {
+        @sets[at].given_up.push(asked.observation)
+      } else if latest.is_pending() {
+        return false
+      } else {
+        @tries.push(Try { observation: asked.observation, number: latest.number + 1 })
+      }
+    }
+    :waive_access(waiver) => {
+      at = try @set_at(waiver.set)
+      if @sets[at].has_waived { return false }
+      @sets[at].has_waived = true
+    }
+  }
+
+  @look()
+  true
+}
+
+// Finds each release date by waiting for it.
+fn Model.datasets(self) -> List<DatasetRow> {
+  var future = copy self
+  for _ in 0..@policy.outer_limit_days { future.next_day() }
+
+  var rows = List<DatasetRow>()
+  for at, one in @tries {
+    delivered = one.delivered else continue
+    var teams = List<Name>()
+    for set in @sets {
+      if set.observations.has(one.observation) { teams.push_unique(set.team) }
+    }
+
+    rows.push(DatasetRow {
+      observation: one.observation,
+      attempt: one.number,
+      has_failed: one.failed is not none,
+      delivered: date_of(delivered),
+      release: date_of(future.tries[at].public_since else panic("it outlasted the outer limit")),
+      readers: if one.public_since is none { Readers.teams(teams) } else { :everyone },
+    })
+  }
+
+  rows.sorted_by(row => (@try_at(row.observation, 1) else panic("it was linked"), row.attempt))
+}
+
+fn Model.repeat(self, observation: Name) -> RepeatRow? {
+  sets = @sets.filter(set => @is_owed(set, observation)).map(set => set.name)
+  if sets.is_empty() { return none }
+  failed = try @tries.last_where(one => one.observation == observation and one.failed is not none)
+  (day, cause) = try failed.failed
+  is_approved = @latest(observation).is_pending()
+  request_by = if is_approved { none } else { date_of(day + @policy.request_days) }
+  RepeatRow { observation, attempt: failed.number + 1, cause, request_by, sets }
+}
+
+const observation_names: List<Name> = ["x", "y", "z"]
+
+fn expect_same(archive: Archive, model: Model) {
+  report = Report.of(archive)
+  datasets = model.datasets()
+  originals = model.tries.filter(one => one.number == 1)
+  expect report.datasets == datasets
+  expect report.repeats == originals.filter_map(one => model.repeat(one.observation))
+  expect report.sets.map(row => row.set) == model.sets.map(set => set.name)
+  for at, set in model.sets {
+    row = report.sets[at]
+    expect row.completed == set.complete_since.map(day => date_of(day))
+    expect (row.access_ends is none) == (set.data_since is none)
+    if row.access_ends is some(end) { expect (report.today < end) == model.is_exclusive(set) }
+  }
+
+  for row in datasets {
+    for team in ["red", "blue", "green"] {
+      is_reader = row.readers is not :teams(teams) or teams.has(team)
+      expect archive.may_read(team, row.observation, row.attempt) == is_reader
+    }
+  }
+}
+
+// Most events name an observation's latest attempt, so that chains of repeats are common.
+fn random_event(edit rng: random.Rng, model: Model) -> Event {
+  sets: List<Name> = ["a", "b", "c"]
+  set = sets[rng.below(3)]
+  observation = observation_names[rng.below(3)]
+  tried = max(1, model.tries.count(one => one.observation == observation))
+  attempt = if rng.below(4) > 0 { tried } else { 1 + rng.below(tried + 1) }
+  day = model.today
+  match rng.below(24) {
+    0..=3 => {
+      team = if rng.below(2) == 0 { "red" } else { "blue" }
+      link(
+        day,
+        set,
+        team,
+        observation_names.filter(name => name == observation or rng.below(2) == 0),
+      )
+    }
+    4..=9 => delivery(day, observation, attempt)
+    10..=13 => failure(day, observation, "guide_star", attempt)
+    14 => failure(day, observation, "wrong_target", attempt)
+    15..=20 => request_repeat(day, set, observation)
+    21..=22 => waive_repeat(day, set, observation)
+    else => waive_access(day, set)
+  }
+}
+
+type Span = Int where 0 <= it <= 15
+
+test "the library agrees with the model after every event and on every day" (
+  seed: u32,
+  exclusive_days: Span,
+  extra_days: Span,
+  request_days: Span,
+  shared_release: Sharing,
+) {
+  policy = Policy {
+    exclusive_days,
+    outer_limit_days: exclusive_days + extra_days,
+    request_days,
+    shared_release,
+    earns_repeat: Map.of_pairs([("guide_star", true), ("wrong_target", false)]),
+  }
+
+  var rng = random.new(seed), archive = Archive.new(policy), model = Model { policy }
+  archive.advance(date_of(0))
+  for _ in 0..100 {
+    if rng.below(3) == 0 {
+      model.next_day()
+      archive.advance(date_of(model.today))
+    } else {
+      event = random_event(edit rng, model)
+      has_effect: Bool? = (archive.record(event) is none) catch _ { none }
+      expect has_effect == model.apply(event.action)
+    }
+
+    expect_same(archive, model)
+  }
+}

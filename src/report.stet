@@ -43,7 +43,7 @@ pub data DatasetRow {
 
 pub type Readers = everyone | teams(List<Name>)
 
-pub Report is Json { writes_null = true }
+pub Report is Json
 
 pub fn Report.of(archive: Archive) -> Report {
   Report {

@@ -1,0 +1,44 @@
+#!/bin/sh
+# Runs the built program, $PROGRAM, on a history the size of a whole mission's: 200,000 observations
+# in sets of 1,000, with one more that every set shares. One in ten fails and is repeated.
+set -e
+
+cat > policy.json <<'END'
+{"exclusive_days": 365, "outer_limit_days": 730, "request_days": 90, "shared_release": "latest",
+ "earns_repeat": {"guide_star": true}}
+END
+
+awk 'function event(date, type, fields) {
+  printf "{\"date\":\"%s\",\"type\":\"%s\",%s}\n", date, type, fields
+}
+function named(n) { return "\"observation\":\"o" n "\"" }
+BEGIN {
+  for (set = 0; set < 200; set++) {
+    names = "\"flat\""
+    for (n = 0; n < 1000; n++) names = names ",\"o" set * 1000 + n "\""
+    event("2025-01-01", "link", "\"set\":\"s" set "\",\"team\":\"t" set "\",\"observations\":[" names "]")
+  }
+
+  event("2025-01-01", "delivery", "\"observation\":\"flat\"")
+  for (n = 0; n < 200000; n++) event("2025-02-01", "delivery", named(n))
+  for (n = 0; n < 200000; n += 10) {
+    event("2025-03-01", "failure", named(n) ",\"cause\":\"guide_star\"")
+    event("2025-03-01", "request_repeat", named(n) ",\"set\":\"s" int(n / 1000) "\"")
+  }
+
+  # Only the first 150 sets get their repeats.
+  for (n = 0; n < 150000; n += 10) event("2025-04-01", "delivery", named(n) ",\"attempt\":2")
+}' > history.jsonl
+
+"$PROGRAM" policy.json history.jsonl --today 2026-04-01 > report
+
+expect_lines() {
+  found=$(grep -c -- "$2" report || true)
+  [ "$found" = "$1" ] || { echo "expected $1 lines with '$2', but found $found"; exit 1; }
+}
+
+expect_lines 150 '2025-04-01  2026-04-01 *period$'
+expect_lines 50 'unfinished  2027-01-01 *outer limit$'
+expect_lines 5000 'guide_star  open'
+expect_lines 165000 '2026-04-01  everyone$'
+expect_lines 50001 '2027-01-01  only t'

@@ -16,6 +16,19 @@ pub type Archive {
   pub readonly sets: Map<Name, LinkedSet> = Map(),
   pub readonly observations: Map<Name, Observation> = Map(),
 }
+  // Data that has become public never becomes private again.
+  claim every method { @keeps_public(old self) }
+
+  // An observation is repeated only for a cause that qualifies.
+  claim every _, observation in @observations { observation.has_only_earned_repeats(@policy) }
+
+spec fn Archive.keeps_public(self, was: Archive) -> Bool {
+  @today >= was.today
+    and identical(@policy, was.policy)
+    and every name, observation in was.observations {
+      @observations.has(name) and @observations[name].keeps_public(observation, was.today)
+    }
+}
 
 // Why an event doesn't fit the history so far.
 pub type Problem =
@@ -56,6 +69,8 @@ pub fn Archive.advance(edit self, date: time.Date) fails Problem {
 // Applies the next event. Returns the reason if it's declined, and then only the date moves on. If
 // it fails, nothing changes.
 pub fn Archive.record(edit self, event: Event) -> Declined? fails Problem {
+  claim if fails { identical(self, old self) }
+
   longest_span = max(@policy.outer_limit_days, @policy.request_days)
   if event.date.day_number() + longest_span > last_day { fail :past_the_calendar }
   @check(event.action)

@@ -20,6 +20,22 @@ pub type Observation {
   // Only the last attempt can be awaited, so there's never more than one open repeat.
   claim every at in 0..@attempts.size - 1 { @attempts[at].failure is not none }
 
+// Every repeat follows a failure whose cause qualifies.
+pub spec fn Observation.has_only_earned_repeats(self, policy: Policy) -> Bool {
+  every at in 0..@attempts.size - 1 {
+    @attempts[at].failure is some(failure) and policy.earns_repeat.get(failure.cause) == true
+  }
+}
+
+// Every dataset that `was` had made public by `today` is still here, with the same dates.
+pub spec fn Observation.keeps_public(self, was: Observation, today: Int) -> Bool {
+  @attempts.size >= was.attempts.size and every at in 0..was.attempts.size {
+    if was.attempts[at].dataset is some(dataset) and dataset.release <= today {
+      @attempts[at].dataset == dataset
+    }
+  }
+}
+
 // Where the latest attempt stands.
 pub type Status =
   | awaited      // the original has no outcome yet
@@ -95,6 +111,16 @@ fn Observation.refusal(self, set: Name, policy: Policy, today: Day) -> Declined?
 pub fn Observation.request_repeat(edit self, set: Name, policy: Policy, today: Day) -> Declined? {
   require @sets.has(set)
 
+  // It's granted exactly when a set that hasn't waived it asks in time, and the cause qualifies.
+  claim (result is none)
+    == (@sets[set] is none
+      and (old @attempts)[old @attempts.size - 1].failure is some(failure)
+      and policy.earns_repeat.get(failure.cause) == true
+      and today - failure.day <= policy.request_days)
+
+  claim @attempts == if result is none { old @attempts + [Attempt {}] } else { old @attempts }
+  claim identical(@sets, old @sets)
+
   if @refusal(set, policy, today) is some(reason) { return reason }
   @attempts.push(Attempt {})
   none
@@ -103,6 +129,10 @@ pub fn Observation.request_repeat(edit self, set: Name, policy: Policy, today: D
 // A set can give up a repeat that's open, or one that it could still ask for.
 pub fn Observation.waive_repeat(edit self, set: Name, policy: Policy, today: Day) -> Declined? {
   require @sets.has(set)
+
+  // One set's waiver takes nothing from another.
+  claim @attempts == old @attempts
+  claim every other: Name { other == set or @sets.get(other) == (old @sets).get(other) }
 
   refusal = @refusal(set, policy, today)
   if refusal is not none and refusal != :repeat_already_open { return refusal }
@@ -136,6 +166,15 @@ fn Observation.outcome_day(self, policy: Policy) -> Int? {
 }
 
 pub fn Observation.reschedule(edit self, wanted: Day, today: Day) {
+  claim @keeps_public(old self, today)
+  claim @attempts.size == old @attempts.size and identical(@sets, old @sets)
+  claim every at, attempt in @attempts {
+    was = (old @attempts)[at]
+    attempt.failure == was.failure
+      and attempt.dataset?.delivered == was.dataset?.delivered
+      and attempt.dataset?.deadline == was.dataset?.deadline
+  }
+
   for edit attempt in @attempts {
     if edit attempt.dataset is some(dataset) { dataset.reschedule(wanted, today) }
   }

@@ -7,7 +7,7 @@ import ./dataset { Dataset }
 import ./days { Day, date_of, first_day, last_day }
 import ./history { Action, Delivery, Event, FailureReport, Link, Repeat }
 import ./linked_set { LinkedSet, shared_end }
-import ./observation { Declined, Failure, Observation }
+import ./observation { Attempt, Declined, Failure, Observation }
 import ./policy { Name, Policy }
 
 pub type Archive {
@@ -21,6 +21,50 @@ pub type Archive {
 
   // An observation is repeated only for a cause that qualifies.
   claim every _, observation in @observations { observation.has_only_earned_repeats(@policy) }
+
+  // No set, finished or not, has data that's private beyond the set's outer limit.
+  claim every _, observation in @observations {
+    every set, _ in observation.sets {
+      @sets.has(set) and every attempt in observation.attempts {
+        if attempt.dataset is some(dataset) { is_within_limit(dataset, @sets[set], @policy) }
+      }
+    }
+  }
+
+  // A set's outer limit never starts in the future.
+  claim every _, set in @sets {
+    if set.started is some(day) { day <= @today }
+  }
+
+  // No dataset is private for longer than the limit, whichever sets join it later.
+  claim every _, observation in @observations {
+    every attempt in observation.attempts {
+      if attempt.dataset is some(dataset) {
+        dataset.delivered <= @today
+          and dataset.deadline <= dataset.delivered + @policy.outer_limit_days
+      }
+    }
+  }
+
+  // An observation knows exactly which sets include it, so the claims above miss none.
+  claim every _, observation in @observations { not observation.sets.is_empty() }
+  claim every set, linked in @sets {
+    every name in linked.observations {
+      @observations.has(name) and @observations[name].sets.has(set)
+    }
+  }
+
+  claim every name, observation in @observations {
+    every set, _ in observation.sets { @sets.has(set) and @sets[set].observations.has(name) }
+  }
+
+// The set's limit started no later than when it got this dataset, and the dataset is public by the
+// end of that limit, or as soon as it arrives.
+spec fn is_within_limit(dataset: Dataset, set: LinkedSet, policy: Policy) -> Bool {
+  set.started is some(started)
+    and started <= max(dataset.delivered, set.linked)
+    and dataset.deadline <= max(dataset.delivered, started + policy.outer_limit_days)
+}
 
 spec fn Archive.keeps_public(self, was: Archive) -> Bool {
   @today >= was.today
@@ -117,6 +161,8 @@ fn Archive.check_attempt(self, name: Name, attempt: Int) fails Problem {
 }
 
 fn Archive.link(edit self, link: Link) -> Declined? {
+  require not @sets.has(link.set)
+
   // A set that joins data that's already here has data from today, and not from its delivery.
   has_data = link.observations.any(name => @observations.get(name)?.has_data() == true)
   @sets[link.set] = LinkedSet {
@@ -126,17 +172,45 @@ fn Archive.link(edit self, link: Link) -> Declined? {
     started: if has_data { @today } else { none },
   }
 
-  for name in link.observations {
-    if edit @observations.get(name) is some(observation) {
-      observation.join(link.set)
-    } else {
-      @observations[name] = Observation.new(link.set)
-    }
-  }
-
+  join_all(edit @observations, link.observations, link.set)
   @sets[link.set].completion = @completion(link.set)
   @reschedule(link.observations)
   none
+}
+
+// Adds `set` to each of the named observations, and creates those that are new.
+fn join_all(edit observations: Map<Name, Observation>, names: [Name], set: Name) {
+  claim has_joined(old observations, observations, names, set)
+
+  for at, name in names {
+    invariant has_joined(old observations, observations, names[..at], set)
+
+    if edit observations.get(name) is some(observation) {
+      observation.join(set)
+    } else {
+      observations[name] = Observation.new(set)
+    }
+  }
+}
+
+spec fn has_joined(
+  was: Map<Name, Observation>,
+  now: Map<Name, Observation>,
+  names: [Name],
+  set: Name,
+) -> Bool {
+  every name: Name {
+    if not names.has(name) {
+      identical(now.get(name), was.get(name))
+    } else {
+      now.has(name)
+        and now[name].sets.has(set)
+        and now[name].attempts == (if was.has(name) { was[name].attempts } else { [Attempt {}] })
+        and every other: Name {
+          other == set or now[name].sets.has(other) == (was.has(name) and was[name].sets.has(other))
+        }
+    }
+  }
 }
 
 fn Archive.deliver(edit self, delivery: Delivery) -> Declined? {

@@ -114,6 +114,9 @@ pub fn Archive.advance(edit self, date: time.Date) fails Problem {
 // it fails, nothing changes.
 pub fn Archive.record(edit self, event: Event) -> Declined? fails Problem {
   claim if fails { identical(self, old self) }
+  claim if succeeds and result is not none {
+    identical(@sets, old @sets) and identical(@observations, old @observations)
+  }
 
   longest_span = max(@policy.outer_limit_days, @policy.request_days)
   if event.date.day_number() + longest_span > last_day { fail :past_the_calendar }
@@ -121,7 +124,10 @@ pub fn Archive.record(edit self, event: Event) -> Declined? fails Problem {
   @advance(event.date)
 
   match event.action {
-    :link(link) => @link(link)
+    :link(link) => {
+      @link(link)
+      none
+    }
     :delivery(delivery) => @deliver(delivery)
     :failure(report) => @report_failure(report)
     :request_repeat(repeat) => @request_repeat(repeat)
@@ -160,7 +166,7 @@ fn Archive.check_attempt(self, name: Name, attempt: Int) fails Problem {
   if attempt > observation.attempts.size { fail :unknown_attempt(name, attempt) }
 }
 
-fn Archive.link(edit self, link: Link) -> Declined? {
+fn Archive.link(edit self, link: Link) {
   require not @sets.has(link.set)
 
   // A set that joins data that's already here has data from today, and not from its delivery.
@@ -175,7 +181,6 @@ fn Archive.link(edit self, link: Link) -> Declined? {
   join_all(edit @observations, link.observations, link.set)
   @sets[link.set].completion = @completion(link.set)
   @reschedule(link.observations)
-  none
 }
 
 // Adds `set` to each of the named observations, and creates those that are new.
@@ -214,7 +219,13 @@ spec fn has_joined(
 }
 
 fn Archive.deliver(edit self, delivery: Delivery) -> Declined? {
+  claim if result is not none { identical(self, old self) }
+
   edit observation = @observations[delivery.observation]
+  at = delivery.attempt - 1
+  if observation.attempts[at].dataset is not none { return :already_delivered }
+
+  // A set's first data starts its outer limit, and the earliest of the limits binds the dataset.
   var deadline: Day = last_day
   for name, _ in observation.sets {
     edit set = @sets[name]
@@ -223,9 +234,9 @@ fn Archive.deliver(edit self, delivery: Delivery) -> Declined? {
     deadline = min(deadline, started + @policy.outer_limit_days)
   }
 
-  declined = observation.deliver(delivery.attempt - 1, Dataset.new(@today, deadline))
-  if declined is none { @update(delivery.observation) }
-  declined
+  observation.deliver(at, Dataset.new(@today, deadline))
+  @update(delivery.observation)
+  none
 }
 
 fn Archive.report_failure(edit self, report: FailureReport) -> Declined? {
@@ -297,8 +308,21 @@ pub fn Archive.dataset(self, observation: Str, attempt: Int) -> Dataset? {
   @observations.get(observation)?.attempts.get(attempt - 1)?.dataset
 }
 
+// The team has a set that includes the observation.
+pub spec fn Archive.is_owner(self, team: Str, observation: Str) -> Bool {
+  any _, set in @sets {
+    set.team == team and any name in set.observations { name == observation }
+  }
+}
+
 // Says whether a team may read a dataset today. Nobody may read one that doesn't exist.
 pub fn Archive.may_read(self, team: Str, observation: Str, attempt: Int) -> Bool {
+  claim result
+    == (@observations.get(observation) is some(found)
+      and 1 <= attempt <= found.attempts.size
+      and found.attempts[attempt - 1].dataset is some(dataset)
+      and (dataset.release <= @today or @is_owner(team, observation)))
+
   dataset = @dataset(observation, attempt) else return false
   dataset.is_public(@today)
     or @observations[observation].sets.any((set, _) => @sets[set].team == team)

@@ -52,6 +52,15 @@ test "a failure that's found after release keeps only the repeat private" {
   expect archive.release("x") == 12 and archive.release("y") == 12 and archive.release("y", 2) == 24
 }
 
+test "a second delivery or waiver is declined, and doesn't move the release" {
+  var archive = after([delivery(1, "x"), delivery(2, "y")])
+  expect archive.record(delivery(4, "y")) == :already_delivered
+  expect archive.release("y") == 12
+  expect archive.record(waive_access(5, "a")) is none
+  expect archive.record(waive_access(6, "a")) == :already_waived
+  expect archive.sets["a"].waived == 5
+}
+
 test "a waiver of access publishes what's here and what's to come" {
   archive = after([delivery(1, "x"), waive_access(3, "a"), delivery(5, "y")])
   expect archive.release("x") == 3 and archive.release("y") == 5

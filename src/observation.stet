@@ -77,12 +77,10 @@ pub fn Observation.status(self, policy: Policy) -> Status {
 }
 
 // `at` is the attempt's position, so the original is 0.
-pub fn Observation.deliver(edit self, at: Size, dataset: Dataset) -> Declined? {
-  require at < @attempts.size
+pub fn Observation.deliver(edit self, at: Size, dataset: Dataset) {
+  require at < @attempts.size and @attempts[at].dataset is none
 
-  if @attempts[at].dataset is not none { return :already_delivered }
   @attempts[at].dataset = dataset
-  none
 }
 
 // The first report stands, so that a second can't extend the time to ask or change the cause.

@@ -6,7 +6,7 @@ const terms = short_policy()
 fn failed(cause: Name, delivered: Day? = none) -> Observation {
   var observation = Observation.new("a")
   observation.join("b")
-  if delivered is some(day) { _ = observation.deliver(0, Dataset.new(day, 99)) }
+  if delivered is some(day) { observation.deliver(0, Dataset.new(day, 99)) }
   _ = observation.report_failure(0, Failure { day: 10, cause })
   observation
 }
@@ -15,8 +15,7 @@ test "an observation is settled by its delivery, and earns no repeat" {
   var observation = Observation.new("a")
   expect observation.settled("a", terms) is none
   expect observation.request_repeat("a", terms, 1) == :not_failed
-  expect observation.deliver(0, Dataset.new(3, 99)) is none
-  expect observation.deliver(0, Dataset.new(4, 99)) == :already_delivered
+  observation.deliver(0, Dataset.new(3, 99))
   expect observation.request_repeat("a", terms, 4) == :not_failed
   expect observation.waive_repeat("a", terms, 4) == :not_failed
   expect observation.settled("a", terms) == 3
@@ -63,7 +62,7 @@ test "a cause that doesn't qualify earns no repeat and no extra time" {
 test "late data from a failed attempt doesn't close its repeat" {
   var observation = failed("guide_star")
   _ = observation.request_repeat("a", terms, 11)
-  expect observation.deliver(0, Dataset.new(12, 99)) is none
+  observation.deliver(0, Dataset.new(12, 99))
   expect observation.status(terms) == :repeat_open
 }
 

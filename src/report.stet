@@ -2,7 +2,6 @@
 import json { Json }
 import time
 import ./archive { Archive }
-import ./dataset { Dataset }
 import ./days { date_of }
 import ./linked_set { Basis, LinkedSet }
 import ./observation { Observation }
@@ -46,12 +45,41 @@ pub type Readers = everyone | teams(List<Name>)
 pub Report is Json
 
 pub fn Report.of(archive: Archive) -> Report {
+  // No observation is listed as owed two repeats, or one that its failure didn't earn.
+  claim every at, row in result.repeats {
+    result.repeats[..at].all(earlier => earlier.observation != row.observation)
+  }
+
+  claim every row in result.repeats { is_earned(archive, row) }
+  claim every row in result.datasets { is_faithful(archive, row) }
+
   Report {
     today: date_of(archive.today),
     sets: archive.sets.map((name, set) => set_row(archive, name, set)),
     repeats: archive.observations.filter_map((name, each) => repeat_row(archive, name, each)),
     datasets: dataset_rows(archive),
   }
+}
+
+spec fn is_earned(archive: Archive, row: RepeatRow) -> Bool {
+  archive.observations.get(row.observation) is some(observation)
+    and observation.attempts.get(row.attempt - 2) is some(attempt)
+    and attempt.failure is some(failure)
+    and failure.cause == row.cause
+    and archive.policy.earns_repeat.get(row.cause) == true
+}
+
+// The row gives the archive's release date, and says "everyone" exactly from that day on. Until
+// then, it names only teams whose sets include the observation.
+spec fn is_faithful(archive: Archive, row: DatasetRow) -> Bool {
+  archive.observations.get(row.observation) is some(observation)
+    and observation.attempts.get(row.attempt - 1) is some(attempt)
+    and attempt.dataset is some(dataset)
+    and row.release == time.Date.from_day_number(dataset.release)
+    and (row.readers is :everyone) == (dataset.release <= archive.today)
+    and if row.readers is :teams(teams) {
+      every team in teams { archive.is_owner(team, row.observation) }
+    }
 }
 
 fn set_row(archive: Archive, name: Name, set: LinkedSet) -> SetRow {
@@ -91,6 +119,8 @@ fn repeat_row(archive: Archive, name: Name, observation: Observation) -> RepeatR
 }
 
 fn dataset_rows(archive: Archive) -> List<DatasetRow> {
+  claim every row in result { is_faithful(archive, row) }
+
   var rows = List<DatasetRow>()
   for name, observation in archive.observations {
     for at, attempt in observation.attempts {
@@ -101,7 +131,11 @@ fn dataset_rows(archive: Archive) -> List<DatasetRow> {
         has_failed: attempt.failure is not none,
         delivered: date_of(dataset.delivered),
         release: date_of(dataset.release),
-        readers: readers(archive, observation, dataset),
+        readers: if dataset.is_public(archive.today) {
+          :everyone
+        } else {
+          :teams(owners(archive, name))
+        },
       })
     }
   }
@@ -109,9 +143,10 @@ fn dataset_rows(archive: Archive) -> List<DatasetRow> {
   rows
 }
 
-fn readers(archive: Archive, observation: Observation, dataset: Dataset) -> Readers {
-  if dataset.is_public(archive.today) { return :everyone }
+fn owners(archive: Archive, observation: Name) -> List<Name> {
+  claim every team in result { archive.is_owner(team, observation) }
+
   var teams = Set<Name>()
-  for set, _ in observation.sets { teams.add(archive.sets[set].team) }
-  :teams(teams.keys())
+  for set, _ in archive.observations[observation].sets { teams.add(archive.sets[set].team) }
+  teams.keys()
 }

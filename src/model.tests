@@ -6,6 +6,7 @@ import ./days { date_of }
 import ./helpers { delivery, failure, link, request_repeat, waive_access, waive_repeat }
 import ./history { Action, Event }
 import ./policy { Name, Policy, Sharing }
+import ./replay { replay }
 import ./report { DatasetRow, Readers, RepeatRow, Report }
 
 data ModelSet {
@@ -245,17 +246,25 @@ test "the library agrees with the model after every event and on every day" (
   }
 
   var rng = random.new(seed), archive = Archive.new(policy), model = Model { policy }
+  var history = List<Event>(), daily_reports = List<Report>()
   archive.advance(date_of(0))
   for _ in 0..100 {
     if rng.below(3) == 0 {
+      daily_reports.push(Report.of(archive))
       model.next_day()
       archive.advance(date_of(model.today))
     } else {
       event = random_event(edit rng, model)
       has_effect: Bool? = (archive.record(event) is none) catch _ { none }
       expect has_effect == model.apply(event.action)
+      if has_effect is not none { history.push(event) }
     }
 
     expect_same(archive, model)
+  }
+
+  // Later events never change what the history says about an earlier day.
+  for report in daily_reports {
+    expect replay(policy, history, report.today).report == report
   }
 }

@@ -24,3 +24,18 @@ SPEC.md is silent on these. Each has the answer that the program uses today.
 5. I get my whole exclusive period, unless a waiver or an outer limit ends it.
 6. If I ask in time for a repeat that I've earned, I get it, and no other team can waive it for me.
 7. An event that's refused or declined changes no release date and no repeat.
+
+## Other rules
+- A set is complete once each of its observations has good data, has failed for a cause that earns
+  nothing, or has had its repeat waived by the set or left unrequested past the last day.
+- Any delivery restarts the period of each set that includes it, even late data from a failed attempt.
+- A failure that earns no repeat doesn't restart the period of data that was already delivered.
+- Data from a failed attempt is released with the rest of its set.
+- A failure can be reported at any time. If that's after release, only the repeat's data is private.
+- A repeat that fails is judged by its own cause, with no limit on the number of attempts.
+- A repeat is still owed after the outer limit, and after a waiver of access.
+- A set can waive a repeat only while one is open or can be requested. It can still read the data if
+  the repeat is made anyway, and a set that joins later is owed a repeat that's still open.
+- Of two deliveries or two failure reports for one attempt, the first stands.
+- A set that joins an observation with data starts its outer limit on the day that it's linked.
+- An event is refused if the outer limit or the time to ask, counted from it, would pass 9999-12-31.

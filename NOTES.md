@@ -9,8 +9,9 @@ SPEC.md is silent on these. Each has the answer that the program uses today.
 2. **When does the outer limit start?** On the first day that the set has any data. So a repeat
    that's delivered after the limit is public at once, even if the delay was the observatory's fault.
 3. **Who wins when teams share an observation?** The policy chooses the earliest or the latest of
-   their dates. Under `earliest`, one team's waiver publishes the shared data. Under `latest`, the
-   outer limit of either set still does.
+   their dates. Under `earliest`, one team's waiver publishes the shared data, and so does the end of
+   its period, even if the other's set is unfinished. Under `latest`, the outer limit of either set
+   still does.
 4. **What does a waiver give up?** There are two kinds: a set's exclusive access, and a set's right
    to further tries at one observation. Neither can be taken back.
 5. **Does a repeat that's never taken up delay release?** Yes. The set is unfinished until the team
@@ -21,7 +22,17 @@ SPEC.md is silent on these. Each has the answer that the program uses today.
 2. An unfinished set never stays private beyond the policy's outer limit.
 3. Each failed observation earns at most one open repeat, and only when the cause qualifies.
 4. Until my data is public, only the teams whose sets include it can read it.
-5. I get my whole exclusive period, unless a waiver or an outer limit ends it.
+5. My set's access lasts until `exclusive_days` after the set is complete, unless my waiver or its
+   outer limit ends it sooner. Private data becomes public on the day below, and never before it.
+   - Data that's only in my set is public when my set's access ends.
+   - Under `latest`, shared data is public when all of its sets' access has ended, or when any one
+     of them reaches its outer limit.
+   - Under `earliest`, shared data is public when any one of its sets' access ends. That can be
+     before my period ends, or even begins.
+   - Data that was public before my set was reopened or linked stays public, and gets no new period.
+     An event on the release day is already too late to hold it back.
+   - However it's shared, a dataset is private for `exclusive_days` from its own delivery, unless one
+     of its sets has waived its access or reached its outer limit.
 6. If I ask in time for a repeat that I've earned, I get it, and no other team can waive it for me.
 7. An event that's refused or declined changes no release date and no repeat.
 

@@ -80,6 +80,12 @@ test "one team's waiver publishes shared data only under the earliest rule" {
   expect after(events, :earliest).release("x") == 2 and after(events, :latest).release("x") == 11
 }
 
+test "a set that's linked on the release day is too late to hold the data back" {
+  complete = [delivery(1, "x"), delivery(2, "y")]
+  expect after(complete + [link(11, "b", "blue", ["x"])]).release("x") == 21
+  expect after(complete + [link(12, "b", "blue", ["x"])]).release("x") == 12
+}
+
 test "a later set can't hold shared data past the first set's outer limit" {
   archive = after([delivery(1, "x"), link(25, "b", "blue", ["x", "z"]), delivery(26, "z")])
   expect archive.release("x") == 31 and archive.release("z") == 36

@@ -1,7 +1,7 @@
 // The period is 10 days, the outer limit is 30, and a team has 5 days to ask for a repeat.
 import ./days { Day, date_of }
 import ./helpers { delivery, failure, link, request_repeat, short_policy, waive_repeat }
-import ./report { RepeatRow, SetRow }
+import ./report { Readers, RepeatRow, SetRow }
 
 fn report_on(day: Day, history: [Event]) -> Report {
   replay(short_policy(), history, date_of(day)).report
@@ -57,6 +57,25 @@ test "each team is listed once, until the data is public" {
   history = shared_failure() + [link(3, "c", "red", ["x"])]
   expect report_on(17, history).datasets[0].readers == :teams(["red", "blue"])
   expect report_on(18, history).datasets[0].readers == :everyone
+}
+
+fn day_of(year: Int, month: Int, day: Int) -> Day {
+  (time.Date.of(year, month, day) else panic("that's a date")).day_number()
+}
+
+test "under the earliest rule, another set's period can publish shared data before mine ends" {
+  policy = Policy { ..short_policy(:earliest), exclusive_days: 365, outer_limit_days: 730 }
+  history = [
+    link(day_of(2025, 1, 1), "a", "red", ["x", "y"]),
+    link(day_of(2025, 1, 1), "b", "blue", ["x"]),
+    delivery(day_of(2025, 2, 1), "x"),
+    delivery(day_of(2025, 12, 1), "y"),
+  ]
+
+  report = replay(policy, history, date_of(day_of(2026, 2, 1))).report
+  expect report.sets[0].access_ends == date_of(day_of(2026, 12, 1))
+  expect report.datasets.map(row => "{row.release}") == ["2026-02-01", "2026-12-01"]
+  expect report.datasets.map(row => row.readers) == [Readers.everyone, :teams(["red"])]
 }
 
 test "a declined event is listed with its reason" {

@@ -6,9 +6,10 @@ import time
 import ./dataset { Dataset }
 import ./days { Day, date_of, first_day, last_day }
 import ./history { Action, Delivery, Event, FailureReport, Link, Repeat }
-import ./linked_set { LinkedSet, shared_end }
+import ./linked_set { LinkedSet }
 import ./observation { Attempt, Declined, Failure, Observation }
 import ./policy { Name, Policy }
+import ./schedule
 
 pub type Archive {
   pub readonly policy: Policy,
@@ -179,8 +180,8 @@ fn Archive.link(edit self, link: Link) {
   }
 
   join_all(edit @observations, link.observations, link.set)
-  @sets[link.set].completion = @completion(link.set)
-  @reschedule(link.observations)
+  @sets[link.set].completion = schedule.completion(@sets, @observations, link.set, @policy)
+  schedule.reschedule(@sets, edit @observations, link.observations, @policy, @today)
 }
 
 // Adds `set` to each of the named observations, and creates those that are new.
@@ -225,81 +226,45 @@ fn Archive.deliver(edit self, delivery: Delivery) -> Declined? {
   at = delivery.attempt - 1
   if observation.attempts[at].dataset is not none { return :already_delivered }
 
-  // A set's first data starts its outer limit, and the earliest of the limits binds the dataset.
-  var deadline: Day = last_day
-  for name, _ in observation.sets {
-    edit set = @sets[name]
-    started = set.started else @today
-    set.started = started
-    deadline = min(deadline, started + @policy.outer_limit_days)
-  }
-
+  deadline = schedule.start_limits(edit @sets, observation, @policy, @today)
   observation.deliver(at, Dataset.new(@today, deadline))
-  @update(delivery.observation)
+  schedule.update(edit @sets, edit @observations, delivery.observation, @policy, @today)
   none
 }
 
 fn Archive.report_failure(edit self, report: FailureReport) -> Declined? {
   failure = Failure { day: @today, cause: report.cause }
   declined = @observations[report.observation].report_failure(report.attempt - 1, failure)
-  if declined is none { @update(report.observation) }
+  if declined is none {
+    schedule.update(edit @sets, edit @observations, report.observation, @policy, @today)
+  }
+
   declined
 }
 
 fn Archive.request_repeat(edit self, repeat: Repeat) -> Declined? {
   declined = @observations[repeat.observation].request_repeat(repeat.set, @policy, @today)
-  if declined is none { @update(repeat.observation) }
+  if declined is none {
+    schedule.update(edit @sets, edit @observations, repeat.observation, @policy, @today)
+  }
+
   declined
 }
 
 fn Archive.waive_repeat(edit self, repeat: Repeat) -> Declined? {
   declined = @observations[repeat.observation].waive_repeat(repeat.set, @policy, @today)
-  if declined is none { @update(repeat.observation) }
+  if declined is none {
+    schedule.update(edit @sets, edit @observations, repeat.observation, @policy, @today)
+  }
+
   declined
 }
 
 fn Archive.waive_access(edit self, set: Name) -> Declined? {
   if @sets[set].waived is not none { return :already_waived }
   @sets[set].waived = @today
-  @reschedule(@sets[set].observations)
+  schedule.reschedule(@sets, edit @observations, @sets[set].observations, @policy, @today)
   none
-}
-
-// Brings up to date everything that depends on an observation that has changed.
-fn Archive.update(edit self, observation: Name) {
-  var affected: List<Name> = [observation]
-  for set in @observations[observation].sets.keys() {
-    completion = @completion(set)
-    if completion == @sets[set].completion { continue }
-    @sets[set].completion = completion
-    affected.extend(@sets[set].observations)
-  }
-
-  // This has to wait for all the sets, since a release on a stale date couldn't be undone.
-  @reschedule(affected)
-}
-
-fn Archive.completion(self, set: Name) -> Int? {
-  var day: Int = @sets[set].linked
-
-  // Observations are mostly made in order, so the last is the likeliest to end the search.
-  for name in reverse @sets[set].observations {
-    day = max(day, try @observations[name].settled(set, @policy))
-  }
-
-  day
-}
-
-fn Archive.reschedule(edit self, observations: [Name]) {
-  for name in observations {
-    edit observation = @observations[name]
-    if not observation.has_data() { continue }
-    ends = observation.sets.map((set, _) => {
-      (@sets[set].term(@policy) else panic("a set with data has a term")).end
-    })
-
-    observation.reschedule(shared_end(ends, @policy.shared_release), @today)
-  }
 }
 
 // Returns the dataset of an attempt, numbered from 1, or none if it hasn't been delivered.

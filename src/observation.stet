@@ -164,16 +164,21 @@ fn Observation.outcome_day(self, policy: Policy) -> Int? {
 }
 
 pub fn Observation.reschedule(edit self, wanted: Day, today: Day) {
-  claim @keeps_public(old self, today)
-  claim @attempts.size == old @attempts.size and identical(@sets, old @sets)
-  claim every at, attempt in @attempts {
-    was = (old @attempts)[at]
-    attempt.failure == was.failure
-      and attempt.dataset?.delivered == was.dataset?.delivered
-      and attempt.dataset?.deadline == was.dataset?.deadline
-  }
+  claim @only_releases_moved(old self, today)
 
   for edit attempt in @attempts {
     if edit attempt.dataset is some(dataset) { dataset.reschedule(wanted, today) }
   }
+}
+
+// The two differ only in the release dates of data that was still private on `today`.
+pub spec fn Observation.only_releases_moved(self, was: Observation, today: Int) -> Bool {
+  @keeps_public(was, today)
+    and @attempts.size == was.attempts.size
+    and identical(@sets, was.sets)
+    and every at, attempt in @attempts {
+      attempt.failure == was.attempts[at].failure
+        and attempt.dataset?.delivered == was.attempts[at].dataset?.delivered
+        and attempt.dataset?.deadline == was.attempts[at].dataset?.deadline
+    }
 }

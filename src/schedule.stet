@@ -1,0 +1,121 @@
+// Finds the day that each set is complete, and passes the end of its access on to its datasets.
+//
+// These run partway through an event, while an Archive's claims don't hold, so they take its
+// fields.
+import ./days { Day }
+import ./linked_set { LinkedSet, shared_end }
+import ./observation { Observation }
+import ./policy { Name, Policy }
+
+pub type Sets = Map<Name, LinkedSet>
+pub type Observations = Map<Name, Observation>
+
+// A set's first data starts its outer limit. Returns the earliest limit of the observation's sets.
+pub fn start_limits(edit sets: Sets, observation: Observation, policy: Policy, today: Day) -> Day {
+  claim every name: Name {
+    sets.get(name) == with_limit((old sets).get(name), observation.sets.has(name), today)
+  }
+
+  claim result <= today + policy.outer_limit_days
+  claim every name, _ in observation.sets {
+    sets.get(name)?.started is some(day) and result <= day + policy.outer_limit_days
+  }
+
+  var deadline: Day = today + policy.outer_limit_days
+  for name, _ in observation.sets {
+    invariant deadline <= today + policy.outer_limit_days
+    invariant every other: Name {
+      is_done = observation.sets.has(other) and not _rest.has(other)
+      sets.get(other) == with_limit((old sets).get(other), is_done, today)
+        and if is_done {
+          sets.get(other)?.started is some(day) and deadline <= day + policy.outer_limit_days
+        }
+    }
+
+    edit set = sets[name]
+    started = set.started else today
+    set.started = started
+    deadline = min(deadline, started + policy.outer_limit_days)
+  }
+
+  deadline
+}
+
+pub spec fn with_limit(set: LinkedSet?, gets_data: Bool, today: Day) -> LinkedSet? {
+  was = try set
+  if gets_data and was.started is none { LinkedSet { ..was, started: today } } else { was }
+}
+
+// Brings up to date everything that depends on an observation that has changed.
+pub fn update(
+  edit sets: Sets,
+  edit observations: Observations,
+  changed: Name,
+  policy: Policy,
+  today: Day,
+) {
+  claim only_completions_moved(old sets, sets)
+  claim only_releases_moved(old observations, observations, today)
+
+  var affected: List<Name> = [changed]
+  for set in observations[changed].sets.keys() {
+    invariant only_completions_moved(old sets, sets)
+
+    day = completion(sets, observations, set, policy)
+    if day == sets[set].completion { continue }
+    sets[set].completion = day
+    affected.extend(sets[set].observations)
+  }
+
+  // This has to wait for all the sets, since a release on a stale date couldn't be undone.
+  reschedule(sets, edit observations, affected, policy, today)
+}
+
+pub fn completion(sets: Sets, observations: Observations, set: Name, policy: Policy) -> Int? {
+  var day: Int = sets[set].linked
+
+  // Observations are mostly made in order, so the last is the likeliest to end the search.
+  for name in reverse sets[set].observations {
+    day = max(day, try observations[name].settled(set, policy))
+  }
+
+  day
+}
+
+pub fn reschedule(
+  sets: Sets,
+  edit observations: Observations,
+  names: [Name],
+  policy: Policy,
+  today: Day,
+) {
+  claim only_releases_moved(old observations, observations, today)
+
+  for name in names {
+    invariant only_releases_moved(old observations, observations, today)
+
+    edit observation = observations[name]
+    if not observation.has_data() { continue }
+    ends = observation.sets.map((set, _) => {
+      (sets[set].term(policy) else panic("a set with data has a term")).end
+    })
+
+    observation.reschedule(shared_end(ends, policy.shared_release), today)
+  }
+}
+
+pub spec fn only_completions_moved(was: Sets, now: Sets) -> Bool {
+  every name: Name {
+    now.has(name) == was.has(name)
+      and if was.has(name) {
+        now[name] == LinkedSet { ..was[name], completion: now[name].completion }
+      }
+  }
+}
+
+pub spec fn only_releases_moved(was: Observations, now: Observations, today: Day) -> Bool {
+  every name: Name {
+    now.has(name) == was.has(name)
+      and if was.has(name) { now[name].only_releases_moved(was[name], today) }
+  }
+}

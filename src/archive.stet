@@ -2,6 +2,8 @@
 //
 // Each dataset holds the day that it becomes public if nothing else happens. So the passing of time
 // changes nothing but `today`, and only an event can move a release.
+part proofs/archive
+
 import time
 import ./dataset { Dataset }
 import ./days { Day, date_of, first_day, last_day }
@@ -9,7 +11,7 @@ import ./history { Action, Delivery, Event, FailureReport, Link, Repeat }
 import ./linked_set { LinkedSet }
 import ./observation { Attempt, Declined, Failure, Observation }
 import ./policy { Name, Policy }
-import ./schedule
+import ./schedule { Observations, Sets, are_joined, is_completion }
 
 pub type Archive {
   pub readonly policy: Policy,
@@ -24,12 +26,11 @@ pub type Archive {
   claim every _, observation in @observations { observation.has_only_earned_repeats(@policy) }
 
   // No set, finished or not, has data that's private beyond the set's outer limit.
-  claim every _, observation in @observations {
-    every set, _ in observation.sets {
-      @sets.has(set) and every attempt in observation.attempts {
-        if attempt.dataset is some(dataset) { is_within_limit(dataset, @sets[set], @policy) }
-      }
-    }
+  claim are_within_limits(@sets, @observations, @policy)
+
+  // A set is complete from the first day that it has nothing more to wait for, and no sooner.
+  claim every name, set in @sets {
+    is_completion(set.completion, name, set, @observations, @policy)
   }
 
   // A set's outer limit never starts in the future.
@@ -48,16 +49,17 @@ pub type Archive {
   }
 
   // An observation knows exactly which sets include it, so the claims above miss none.
-  claim every _, observation in @observations { not observation.sets.is_empty() }
-  claim every set, linked in @sets {
-    every name in linked.observations {
-      @observations.has(name) and @observations[name].sets.has(set)
+  claim are_joined(@sets, @observations)
+
+spec fn are_within_limits(sets: Sets, observations: Observations, policy: Policy) -> Bool {
+  every _, observation in observations {
+    every set, _ in observation.sets {
+      sets.has(set) and every attempt in observation.attempts {
+        if attempt.dataset is some(dataset) { is_within_limit(dataset, sets[set], policy) }
+      }
     }
   }
-
-  claim every name, observation in @observations {
-    every set, _ in observation.sets { @sets.has(set) and @sets[set].observations.has(name) }
-  }
+}
 
 // The set's limit started no later than when it got this dataset, and the dataset is public by the
 // end of that limit, or as soon as it arrives.
@@ -180,7 +182,17 @@ fn Archive.link(edit self, link: Link) {
   }
 
   join_all(edit @observations, link.observations, link.set)
+  prove are_joined(@sets, @observations)
   @sets[link.set].completion = schedule.completion(@sets, @observations, link.set, @policy)
+  proof new_set_keeps_limits(
+    old @sets,
+    old @observations,
+    @sets,
+    @observations,
+    link,
+    @policy,
+    @today,
+  )
   schedule.reschedule(@sets, edit @observations, link.observations, @policy, @today)
 }
 
@@ -211,9 +223,14 @@ spec fn has_joined(
     } else {
       now.has(name)
         and now[name].sets.has(set)
+        and now[name].waiver(set) is none
         and now[name].attempts == (if was.has(name) { was[name].attempts } else { [Attempt {}] })
         and every other: Name {
-          other == set or now[name].sets.has(other) == (was.has(name) and was[name].sets.has(other))
+          if other != set {
+            had = was.has(name) and was[name].sets.has(other)
+            now[name].sets.has(other) == had
+              and if had { now[name].sets[other] == was[name].sets[other] }
+          }
         }
     }
   }

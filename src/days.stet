@@ -9,4 +9,7 @@ pub const last_day = 2_932_896
 
 pub fn date_of(day: Day) -> time.Date { time.Date.from_day_number(day) }
 
+// There's such a day, and it's no later than `today`.
+pub spec fn has_come(day: Int?, today: Int) -> Bool { day is some(known) and known <= today }
+
 expect "{date_of(first_day)} {date_of(last_day)}" == "0000-01-01 9999-12-31"

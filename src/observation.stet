@@ -1,6 +1,6 @@
 // The attempts at one observation, and the repeats that their failures earn.
 import ./dataset { Dataset }
-import ./days { Day }
+import ./days { Day, has_come }
 import ./policy { Name, Policy }
 
 pub data Failure { day: Day, cause: Name }
@@ -140,10 +140,38 @@ pub fn Observation.waive_repeat(edit self, set: Name, policy: Policy, today: Day
 
 pub fn Observation.has_data(self) -> Bool { @attempts.any(attempt => attempt.dataset is not none) }
 
+// If nothing else happens, `set` has nothing more to wait for here on `day`.
+pub spec fn Observation.is_settled(self, set: Name, policy: Policy, day: Int) -> Bool {
+  are_settled(@attempts, @waiver(set), policy, day)
+}
+
+// The day that `set` gave up any further attempts.
+pub spec fn Observation.waiver(self, set: Name) -> Day? { @sets.get(set) else none }
+
+spec fn are_settled(attempts: [Attempt], waiver: Day?, policy: Policy, day: Int) -> Bool {
+  opaque
+
+  latest = attempts.last() else return false
+  has_all_data = every attempt in attempts {
+    if attempt.dataset is some(dataset) { dataset.delivered <= day }
+  }
+
+  if not has_all_data { return false }
+  if waiver is some(waived) { return waived <= day }
+  failure = latest.failure else return latest.dataset is not none
+  if policy.earns_repeat.get(failure.cause) == true {
+    return day - failure.day > policy.request_days
+  }
+
+  latest.dataset is not none or failure.day <= day
+}
+
 // Returns the day from which `set` has nothing more to wait for here, if nothing else happens, or
 // none while it's waiting for an attempt.
 pub fn Observation.settled(self, set: Name, policy: Policy) -> Int? {
   require @sets.has(set)
+
+  claim every day: Int { has_come(result, day) == @is_settled(set, policy, day) }
 
   var day: Int = @sets[set] else try @outcome_day(policy)
 
@@ -181,4 +209,14 @@ pub spec fn Observation.only_releases_moved(self, was: Observation, today: Int) 
         and attempt.dataset?.delivered == was.attempts[at].dataset?.delivered
         and attempt.dataset?.deadline == was.attempts[at].dataset?.deadline
     }
+}
+
+pub proof fn releases_settle_nothing(was: Observation, now: Observation, today: Int) {
+  about now.only_releases_moved(was, today)
+
+  require now.only_releases_moved(was, today)
+
+  claim every waiver: Day?, policy: Policy, day: Int {
+    are_settled(now.attempts, waiver, policy, day) == are_settled(was.attempts, waiver, policy, day)
+  }
 }

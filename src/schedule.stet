@@ -2,13 +2,42 @@
 //
 // These run partway through an event, while an Archive's claims don't hold, so they take its
 // fields.
-import ./days { Day }
+import ./days { Day, has_come }
 import ./linked_set { LinkedSet, shared_end }
 import ./observation { Observation }
 import ./policy { Name, Policy }
 
 pub type Sets = Map<Name, LinkedSet>
 pub type Observations = Map<Name, Observation>
+
+// Each observation is in a set, and lists exactly the sets that list it.
+pub spec fn are_joined(sets: Sets, observations: Observations) -> Bool {
+  (every _, observation in observations { not observation.sets.is_empty() })
+    and (every name, set in sets {
+      every member in set.observations {
+        observations.has(member) and observations[member].sets.has(name)
+      }
+    })
+    and every member, observation in observations {
+      every name, _ in observation.sets { sets.has(name) and sets[name].observations.has(member) }
+    }
+}
+
+// The set's `completion` is the first day, since it was linked, that it has nothing to wait for.
+pub spec fn is_completion(
+  completion: Int?,
+  name: Name,
+  set: LinkedSet,
+  observations: Observations,
+  policy: Policy,
+) -> Bool {
+  every day: Int {
+    has_come(completion, day)
+      == (set.linked <= day and every member in set.observations {
+        observations.has(member) and observations[member].is_settled(name, policy, day)
+      })
+  }
+}
 
 // A set's first data starts its outer limit. Returns the earliest limit of the observation's sets.
 pub fn start_limits(edit sets: Sets, observation: Observation, policy: Policy, today: Day) -> Day {
@@ -54,12 +83,25 @@ pub fn update(
   policy: Policy,
   today: Day,
 ) {
+  proved require every name, set in sets {
+    (observations.has(changed) and observations[changed].sets.has(name))
+      or is_completion(set.completion, name, set, observations, policy)
+  }
+
+  claim every name, set in sets {
+    is_completion(set.completion, name, set, observations, policy)
+  }
+
   claim only_completions_moved(old sets, sets)
   claim only_releases_moved(old observations, observations, today)
 
   var affected: List<Name> = [changed]
-  for set in observations[changed].sets.keys() {
+  observation = observations[changed]
+  for set, _ in observation.sets {
     invariant only_completions_moved(old sets, sets)
+    invariant every name, each in sets {
+      _rest.has(name) or is_completion(each.completion, name, each, observations, policy)
+    }
 
     day = completion(sets, observations, set, policy)
     if day == sets[set].completion { continue }
@@ -72,6 +114,8 @@ pub fn update(
 }
 
 pub fn completion(sets: Sets, observations: Observations, set: Name, policy: Policy) -> Int? {
+  claim sets.has(set) and is_completion(result, set, sets[set], observations, policy)
+
   var day: Int = sets[set].linked
 
   // Observations are mostly made in order, so the last is the likeliest to end the search.

@@ -10,6 +10,10 @@ import ./days { Day, date_of, first_day, last_day }
 import ./history { Action, Delivery, Event, FailureReport, Link, Repeat }
 import ./linked_set { LinkedSet }
 import ./observation { Attempt, Declined, Failure, Observation }
+import ./outer_limits {
+  all_started_with_data, are_within_limits, deadlines_are_limits, had_data, reaches_a_limit,
+  start_limits,
+}
 import ./policy { Name, Policy }
 import ./schedule { Observations, Sets, are_joined, is_completion }
 
@@ -33,10 +37,15 @@ pub type Archive {
     is_completion(set.completion, name, set, @observations, @policy)
   }
 
-  // A set's outer limit never starts in the future.
+  // A set's outer limit never starts in the future, before it's linked, or before it has data.
   claim every _, set in @sets {
-    if set.started is some(day) { day <= @today }
+    set.linked <= @today and if set.started is some(day) { set.linked <= day <= @today }
   }
+
+  claim all_started_with_data(@sets, @observations)
+
+  // A dataset's deadline is no sooner than the outer limit of one of its sets.
+  claim deadlines_are_limits(@sets, @observations, @policy)
 
   // No dataset is private for longer than the limit, whichever sets join it later.
   claim every _, observation in @observations {
@@ -50,24 +59,6 @@ pub type Archive {
 
   // An observation knows exactly which sets include it, so the claims above miss none.
   claim are_joined(@sets, @observations)
-
-spec fn are_within_limits(sets: Sets, observations: Observations, policy: Policy) -> Bool {
-  every _, observation in observations {
-    every set, _ in observation.sets {
-      sets.has(set) and every attempt in observation.attempts {
-        if attempt.dataset is some(dataset) { is_within_limit(dataset, sets[set], policy) }
-      }
-    }
-  }
-}
-
-// The set's limit started no later than when it got this dataset, and the dataset is public by the
-// end of that limit, or as soon as it arrives.
-spec fn is_within_limit(dataset: Dataset, set: LinkedSet, policy: Policy) -> Bool {
-  set.started is some(started)
-    and started <= max(dataset.delivered, set.linked)
-    and dataset.deadline <= max(dataset.delivered, started + policy.outer_limit_days)
-}
 
 spec fn Archive.keeps_public(self, was: Archive) -> Bool {
   @today >= was.today
@@ -194,6 +185,8 @@ fn Archive.link(edit self, link: Link) {
     @today,
   )
   schedule.reschedule(@sets, edit @observations, link.observations, @policy, @today)
+  proof growth_undoes_nothing(old @sets, old @observations, @sets, @observations, @policy)
+  prove if has_data { had_data(link.observations, @observations, @today) }
 }
 
 // Adds `set` to each of the named observations, and creates those that are new.
@@ -243,9 +236,16 @@ fn Archive.deliver(edit self, delivery: Delivery) -> Declined? {
   at = delivery.attempt - 1
   if observation.attempts[at].dataset is not none { return :already_delivered }
 
-  deadline = schedule.start_limits(edit @sets, observation, @policy, @today)
+  deadline = start_limits(edit @sets, observation, @policy, @today)
+  spec started = @sets
   observation.deliver(at, Dataset.new(@today, deadline))
   schedule.update(edit @sets, edit @observations, delivery.observation, @policy, @today)
+  proof growth_undoes_nothing(old @sets, old @observations, @sets, @observations, @policy)
+  proof growth_undoes_nothing(started, old @observations, @sets, @observations, @policy)
+  spec delivered = @observations[delivery.observation]
+  prove delivered.attempts[at].dataset?.delivered == @today
+  prove every set, _ in delivered.sets { had_data(@sets[set].observations, @observations, @today) }
+  prove reaches_a_limit(delivered, @sets, @policy, max(deadline, @today))
   none
 }
 
@@ -254,6 +254,7 @@ fn Archive.report_failure(edit self, report: FailureReport) -> Declined? {
   declined = @observations[report.observation].report_failure(report.attempt - 1, failure)
   if declined is none {
     schedule.update(edit @sets, edit @observations, report.observation, @policy, @today)
+    proof growth_undoes_nothing(old @sets, old @observations, @sets, @observations, @policy)
   }
 
   declined
@@ -263,6 +264,7 @@ fn Archive.request_repeat(edit self, repeat: Repeat) -> Declined? {
   declined = @observations[repeat.observation].request_repeat(repeat.set, @policy, @today)
   if declined is none {
     schedule.update(edit @sets, edit @observations, repeat.observation, @policy, @today)
+    proof growth_undoes_nothing(old @sets, old @observations, @sets, @observations, @policy)
   }
 
   declined
@@ -272,6 +274,7 @@ fn Archive.waive_repeat(edit self, repeat: Repeat) -> Declined? {
   declined = @observations[repeat.observation].waive_repeat(repeat.set, @policy, @today)
   if declined is none {
     schedule.update(edit @sets, edit @observations, repeat.observation, @policy, @today)
+    proof growth_undoes_nothing(old @sets, old @observations, @sets, @observations, @policy)
   }
 
   declined

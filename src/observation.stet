@@ -140,6 +140,10 @@ pub fn Observation.waive_repeat(edit self, set: Name, policy: Policy, today: Day
 
 pub fn Observation.has_data(self) -> Bool { @attempts.any(attempt => attempt.dataset is not none) }
 
+pub spec fn Observation.had_data(self, day: Int) -> Bool {
+  any attempt in @attempts { has_come(attempt.dataset?.delivered, day) }
+}
+
 // If nothing else happens, `set` has nothing more to wait for here on `day`.
 pub spec fn Observation.is_settled(self, set: Name, policy: Policy, day: Int) -> Bool {
   are_settled(@attempts, @waiver(set), policy, day)

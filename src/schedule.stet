@@ -39,42 +39,6 @@ pub spec fn is_completion(
   }
 }
 
-// A set's first data starts its outer limit. Returns the earliest limit of the observation's sets.
-pub fn start_limits(edit sets: Sets, observation: Observation, policy: Policy, today: Day) -> Day {
-  claim every name: Name {
-    sets.get(name) == with_limit((old sets).get(name), observation.sets.has(name), today)
-  }
-
-  claim result <= today + policy.outer_limit_days
-  claim every name, _ in observation.sets {
-    sets.get(name)?.started is some(day) and result <= day + policy.outer_limit_days
-  }
-
-  var deadline: Day = today + policy.outer_limit_days
-  for name, _ in observation.sets {
-    invariant deadline <= today + policy.outer_limit_days
-    invariant every other: Name {
-      is_done = observation.sets.has(other) and not _rest.has(other)
-      sets.get(other) == with_limit((old sets).get(other), is_done, today)
-        and if is_done {
-          sets.get(other)?.started is some(day) and deadline <= day + policy.outer_limit_days
-        }
-    }
-
-    edit set = sets[name]
-    started = set.started else today
-    set.started = started
-    deadline = min(deadline, started + policy.outer_limit_days)
-  }
-
-  deadline
-}
-
-pub spec fn with_limit(set: LinkedSet?, gets_data: Bool, today: Day) -> LinkedSet? {
-  was = try set
-  if gets_data and was.started is none { LinkedSet { ..was, started: today } } else { was }
-}
-
 // Brings up to date everything that depends on an observation that has changed.
 pub fn update(
   edit sets: Sets,

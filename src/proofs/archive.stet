@@ -1,6 +1,8 @@
 // The lemmas behind an Archive's claims.
 part of archive
 
+import ../outer_limits
+
 // A set that joins existing data starts its limit today, which is late enough for all of that data.
 proof fn new_set_keeps_limits(
   old_sets: Sets,
@@ -26,4 +28,43 @@ proof fn new_set_keeps_limits(
   }
 
   claim are_within_limits(sets, now, policy)
+}
+
+// No delivery is forgotten, no set leaves an observation, and no limit starts again.
+spec fn has_grown(old_sets: Sets, was: Observations, sets: Sets, now: Observations) -> Bool {
+  (every name, set in old_sets {
+    sets.has(name) and (set.started is none or sets[name].started == set.started)
+  })
+    and every name, observation in was {
+      now.has(name)
+        and (every set, _ in observation.sets { now[name].sets.has(set) })
+        and now[name].attempts.size >= observation.attempts.size
+        and every at, attempt in observation.attempts {
+          if attempt.dataset is some(dataset) {
+            now[name].attempts[at].dataset?.delivered == dataset.delivered
+          }
+        }
+    }
+}
+
+proof fn growth_undoes_nothing(
+  old_sets: Sets,
+  was: Observations,
+  sets: Sets,
+  now: Observations,
+  policy: Policy,
+) {
+  require has_grown(old_sets, was, sets, now)
+
+  claim every names: List<Name>, day: Int {
+    if had_data(names, was, day) { had_data(names, now, day) }
+  }
+
+  claim every name, observation in was {
+    every day: Int {
+      if reaches_a_limit(observation, old_sets, policy, day) {
+        reaches_a_limit(now[name], sets, policy, day)
+      }
+    }
+  }
 }

@@ -15,7 +15,9 @@ import ./outer_limits {
   start_limits,
 }
 import ./policy { Name, Policy }
-import ./schedule { Observations, Sets, are_joined, is_completion }
+import ./schedule {
+  Observations, Sets, are_joined, is_completion, is_scheduled, other_sets_move_nothing,
+}
 
 pub type Archive {
   pub readonly policy: Policy,
@@ -36,6 +38,9 @@ pub type Archive {
   claim every name, set in @sets {
     is_completion(set.completion, name, set, @observations, @policy)
   }
+
+  // Private data is to be released on the first day that its sets allow, and no sooner.
+  claim every _, observation in @observations { is_scheduled(observation, @sets, @policy, @today) }
 
   // A set's outer limit never starts in the future, before it's linked, or before it has data.
   claim every _, set in @sets {
@@ -184,6 +189,7 @@ fn Archive.link(edit self, link: Link) {
     @policy,
     @today,
   )
+  proof other_sets_move_nothing(old @sets, @sets, @observations, @policy, @today)
   schedule.reschedule(@sets, edit @observations, link.observations, @policy, @today)
   proof growth_undoes_nothing(old @sets, old @observations, @sets, @observations, @policy)
   prove if has_data { had_data(link.observations, @observations, @today) }
@@ -239,6 +245,7 @@ fn Archive.deliver(edit self, delivery: Delivery) -> Declined? {
   deadline = start_limits(edit @sets, observation, @policy, @today)
   spec started = @sets
   observation.deliver(at, Dataset.new(@today, deadline))
+  proof other_sets_move_nothing(old @sets, @sets, @observations, @policy, @today)
   schedule.update(edit @sets, edit @observations, delivery.observation, @policy, @today)
   proof growth_undoes_nothing(old @sets, old @observations, @sets, @observations, @policy)
   proof growth_undoes_nothing(started, old @observations, @sets, @observations, @policy)
@@ -283,6 +290,7 @@ fn Archive.waive_repeat(edit self, repeat: Repeat) -> Declined? {
 fn Archive.waive_access(edit self, set: Name) -> Declined? {
   if @sets[set].waived is not none { return :already_waived }
   @sets[set].waived = @today
+  proof other_sets_move_nothing(old @sets, @sets, @observations, @policy, @today)
   schedule.reschedule(@sets, edit @observations, @sets[set].observations, @policy, @today)
   none
 }

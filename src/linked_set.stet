@@ -1,5 +1,5 @@
 // A team's set of linked observations, which share one period of exclusive access.
-import ./days { Day }
+import ./days { Day, has_come }
 import ./policy { Name, Policy, Sharing }
 
 pub data LinkedSet {
@@ -26,6 +26,13 @@ pub data Term { end: Day, basis: Basis }
 
 pub fn LinkedSet.outer_limit(self, policy: Policy) -> Day? {
   (try @started) + policy.outer_limit_days
+}
+
+// On `day` the set has reached its outer limit, waived its access or had its whole period.
+pub spec fn LinkedSet.has_ended(self, policy: Policy, day: Int) -> Bool {
+  has_come(@started, day - policy.outer_limit_days)
+    or has_come(@waived, day)
+    or has_come(@completion, day - policy.exclusive_days)
 }
 
 // A set has no term until it has data.

@@ -197,6 +197,11 @@ fn Observation.outcome_day(self, policy: Policy) -> Int? {
 
 pub fn Observation.reschedule(edit self, wanted: Day, today: Day) {
   claim @only_releases_moved(old self, today)
+  claim every at, attempt in @attempts {
+    if (old @attempts)[at].dataset is some(was) and was.release > today {
+      attempt.dataset?.release == min(max(wanted, today), was.deadline)
+    }
+  }
 
   for edit attempt in @attempts {
     if edit attempt.dataset is some(dataset) { dataset.reschedule(wanted, today) }

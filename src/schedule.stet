@@ -39,6 +39,46 @@ pub spec fn is_completion(
   }
 }
 
+// By `day` access has ended for one of the observation's sets, or under `latest`, for all of them.
+pub spec fn is_due(members: Map<Name, Day?>, sets: Sets, policy: Policy, day: Int) -> Bool {
+  opaque
+
+  match policy.shared_release {
+    :earliest => any name, _ in members { sets.has(name) and sets[name].has_ended(policy, day) }
+    :latest => every name, _ in members { sets.has(name) and sets[name].has_ended(policy, day) }
+  }
+}
+
+// Each dataset that's still private is to be released on the first day that it's due, or on its
+// deadline if that comes first.
+pub spec fn is_scheduled(observation: Observation, sets: Sets, policy: Policy, today: Day) -> Bool {
+  every attempt in observation.attempts {
+    if attempt.dataset is some(dataset) and dataset.release > today {
+      (dataset.release == dataset.deadline
+          or is_due(observation.sets, sets, policy, dataset.release))
+        and not is_due(observation.sets, sets, policy, dataset.release - 1)
+    }
+  }
+}
+
+// Any dataset whose release was brought forward to today is due today.
+pub spec fn releases_only_due(
+  was: Observations,
+  now: Observations,
+  sets: Sets,
+  policy: Policy,
+  today: Day,
+) -> Bool {
+  every name, observation in now {
+    every at, attempt in observation.attempts {
+      if attempt.dataset is some(dataset) and dataset.release <= today {
+        was.get(name)?.attempts.get(at)?.dataset == dataset
+          or (dataset.release == today and is_due(observation.sets, sets, policy, today))
+      }
+    }
+  }
+}
+
 // Brings up to date everything that depends on an observation that has changed.
 pub fn update(
   edit sets: Sets,
@@ -47,15 +87,22 @@ pub fn update(
   policy: Policy,
   today: Day,
 ) {
+  proved require are_joined(sets, observations)
   proved require every name, set in sets {
     (observations.has(changed) and observations[changed].sets.has(name))
       or is_completion(set.completion, name, set, observations, policy)
+  }
+
+  proved require every name, observation in observations {
+    name == changed or is_scheduled(observation, sets, policy, today)
   }
 
   claim every name, set in sets {
     is_completion(set.completion, name, set, observations, policy)
   }
 
+  claim every _, observation in observations { is_scheduled(observation, sets, policy, today) }
+  claim releases_only_due(old observations, observations, sets, policy, today)
   claim only_completions_moved(old sets, sets)
   claim only_releases_moved(old observations, observations, today)
 
@@ -63,8 +110,13 @@ pub fn update(
   observation = observations[changed]
   for set, _ in observation.sets {
     invariant only_completions_moved(old sets, sets)
+    invariant affected.has(changed)
     invariant every name, each in sets {
       _rest.has(name) or is_completion(each.completion, name, each, observations, policy)
+    }
+
+    invariant every name, each in sets {
+      (old sets).get(name) == each or every member in each.observations { affected.has(member) }
     }
 
     day = completion(sets, observations, set, policy)
@@ -72,6 +124,8 @@ pub fn update(
     sets[set].completion = day
     affected.extend(sets[set].observations)
   }
+
+  proof other_sets_move_nothing(old sets, sets, observations, policy, today)
 
   // This has to wait for all the sets, since a release on a stale date couldn't be undone.
   reschedule(sets, edit observations, affected, policy, today)
@@ -97,18 +151,53 @@ pub fn reschedule(
   policy: Policy,
   today: Day,
 ) {
+  proved require every name, observation in observations {
+    names.has(name) or is_scheduled(observation, sets, policy, today)
+  }
+
+  claim every _, observation in observations { is_scheduled(observation, sets, policy, today) }
+  claim releases_only_due(old observations, observations, sets, policy, today)
   claim only_releases_moved(old observations, observations, today)
 
-  for name in names {
+  for at, name in names {
     invariant only_releases_moved(old observations, observations, today)
+    invariant releases_only_due(old observations, observations, sets, policy, today)
+    invariant every other, observation in observations {
+      names[at..].has(other) or is_scheduled(observation, sets, policy, today)
+    }
 
     edit observation = observations[name]
-    if not observation.has_data() { continue }
-    ends = observation.sets.map((set, _) => {
-      (sets[set].term(policy) else panic("a set with data has a term")).end
-    })
+    if observation.has_data() {
+      observation.reschedule(due_day(observation, sets, policy), today)
+    }
+  }
+}
 
-    observation.reschedule(shared_end(ends, policy.shared_release), today)
+fn due_day(observation: Observation, sets: Sets, policy: Policy) -> Day {
+  claim every day: Int {
+    (result <= day) == is_due(observation.sets, sets, policy, day)
+  }
+
+  ends = observation.sets.map((set, _) => {
+    (sets[set].term(policy) else panic("a set with data has a term")).end
+  })
+
+  shared_end(ends, policy.shared_release)
+}
+
+// An observation's schedule depends only on its own sets.
+pub proof fn other_sets_move_nothing(
+  was: Sets,
+  now: Sets,
+  observations: Observations,
+  policy: Policy,
+  today: Day,
+) {
+  claim every _, observation in observations {
+    if is_scheduled(observation, was, policy, today)
+        and (every name, _ in observation.sets { now.get(name) == was.get(name) }) {
+      is_scheduled(observation, now, policy, today)
+    }
   }
 }
 

@@ -7,6 +7,7 @@ part proofs/archive
 import time
 import ./dataset { Dataset }
 import ./days { Day, date_of, first_day, last_day }
+import ./exclusive_period { due_releases_are_not_early, publishes_nothing_early }
 import ./history { Action, Delivery, Event, FailureReport, Link, Repeat }
 import ./linked_set { LinkedSet }
 import ./observation { Attempt, Declined, Failure, Observation }
@@ -17,6 +18,7 @@ import ./outer_limits {
 import ./policy { Name, Policy }
 import ./schedule {
   Observations, Sets, are_joined, is_completion, is_scheduled, other_sets_move_nothing,
+  releases_only_due,
 }
 
 pub type Archive {
@@ -41,6 +43,9 @@ pub type Archive {
 
   // Private data is to be released on the first day that its sets allow, and no sooner.
   claim every _, observation in @observations { is_scheduled(observation, @sets, @policy, @today) }
+  claim every method {
+    releases_only_due(old @observations, @observations, @sets, @policy, @today)
+  }
 
   // A set's outer limit never starts in the future, before it's linked, or before it has data.
   claim every _, set in @sets {
@@ -105,6 +110,8 @@ pub fn Archive.new(policy: Policy) -> Archive { Archive { policy, today: first_d
 
 // Lets time pass. It never runs backward, since that could make public data private.
 pub fn Archive.advance(edit self, date: time.Date) fails Problem {
+  claim publishes_nothing_early(old self, self) by { due_releases_are_not_early(old self, self) }
+
   if date.day_number() < @today { fail :backdated(date_of(@today)) }
   @today = date.day_number()
 }
@@ -116,6 +123,9 @@ pub fn Archive.record(edit self, event: Event) -> Declined? fails Problem {
   claim if succeeds and result is not none {
     identical(@sets, old @sets) and identical(@observations, old @observations)
   }
+
+  // No data is released before its sets' access allows.
+  claim publishes_nothing_early(old self, self) by { due_releases_are_not_early(old self, self) }
 
   longest_span = max(@policy.outer_limit_days, @policy.request_days)
   if event.date.day_number() + longest_span > last_day { fail :past_the_calendar }

@@ -2,6 +2,7 @@
 //
 // These run partway through an event, while an Archive's claims don't hold, so they take its
 // fields.
+import ./dataset { Dataset }
 import ./days { Day, has_come }
 import ./linked_set { LinkedSet, shared_end }
 import ./observation { Observation }
@@ -49,19 +50,27 @@ pub spec fn is_due(members: Map<Name, Day?>, sets: Sets, policy: Policy, day: In
   }
 }
 
-// Each dataset that's still private is to be released on the first day that it's due, or on its
-// deadline if that comes first.
+// The dataset's release date is its deadline, or a day on which it's due.
+pub spec fn may_release(
+  observation: Observation,
+  dataset: Dataset,
+  sets: Sets,
+  policy: Policy,
+) -> Bool {
+  dataset.release == dataset.deadline or is_due(observation.sets, sets, policy, dataset.release)
+}
+
+// Each dataset that's still private is to be released on the first such day.
 pub spec fn is_scheduled(observation: Observation, sets: Sets, policy: Policy, today: Day) -> Bool {
   every attempt in observation.attempts {
     if attempt.dataset is some(dataset) and dataset.release > today {
-      (dataset.release == dataset.deadline
-          or is_due(observation.sets, sets, policy, dataset.release))
+      may_release(observation, dataset, sets, policy)
         and not is_due(observation.sets, sets, policy, dataset.release - 1)
     }
   }
 }
 
-// Any dataset whose release was brought forward to today is due today.
+// Each public dataset has the date that it had, or has just been released on such a day.
 pub spec fn releases_only_due(
   was: Observations,
   now: Observations,
@@ -73,7 +82,7 @@ pub spec fn releases_only_due(
     every at, attempt in observation.attempts {
       if attempt.dataset is some(dataset) and dataset.release <= today {
         was.get(name)?.attempts.get(at)?.dataset == dataset
-          or (dataset.release == today and is_due(observation.sets, sets, policy, today))
+          or (dataset.release == today and may_release(observation, dataset, sets, policy))
       }
     }
   }

@@ -1,0 +1,139 @@
+// Rule 5 of NOTES.md in a team's own terms, and the proof that it follows from an Archive's claims.
+import ./archive { Archive }
+import ./dataset { Dataset }
+import ./days { has_come }
+import ./observation { Observation }
+import ./outer_limits { reaches_a_limit }
+import ./policy { Name }
+import ./schedule { may_release, releases_only_due }
+
+// Nothing keeps the observation's data private on `day`, if nothing else happens.
+pub spec fn may_publish(archive: Archive, observation: Observation, day: Int) -> Bool {
+  opaque
+
+  has_limit_passed = any set, _ in observation.sets { is_past_limit(archive, set, day) }
+  has_limit_passed or match archive.policy.shared_release {
+    :earliest => any set, _ in observation.sets { is_access_over(archive, set, day) }
+    :latest => every set, _ in observation.sets { is_access_over(archive, set, day) }
+  }
+}
+
+spec fn is_access_over(archive: Archive, set: Name, day: Int) -> Bool {
+  has_waived(archive, set, day) or is_complete(archive, set, day - archive.policy.exclusive_days)
+}
+
+spec fn is_past_limit(archive: Archive, set: Name, day: Int) -> Bool {
+  has_come(archive.sets.get(set)?.started, day - archive.policy.outer_limit_days)
+}
+
+spec fn has_waived(archive: Archive, set: Name, day: Int) -> Bool {
+  has_come(archive.sets.get(set)?.waived, day)
+}
+
+// This looks at the observations themselves, and not at the day that the set has stored.
+spec fn is_complete(archive: Archive, set: Name, day: Int) -> Bool {
+  archive.sets.get(set) is some(linked)
+    and linked.linked <= day
+    and every name in linked.observations {
+      archive.observations.has(name)
+        and archive.observations[name].is_settled(set, archive.policy, day)
+    }
+}
+
+// The harm: whatever "complete" means and however the data is shared, it's private for a whole
+// period from its delivery, unless one of its sets has waived its access or reached its limit.
+spec fn had_its_period(archive: Archive, observation: Observation, dataset: Dataset) -> Bool {
+  dataset.release - dataset.delivered >= archive.policy.exclusive_days
+    or any set, _ in observation.sets {
+      has_waived(archive, set, dataset.release) or is_past_limit(archive, set, dataset.release)
+    }
+}
+
+spec fn is_fair_release(archive: Archive, name: Name, dataset: Dataset) -> Bool {
+  opaque
+
+  archive.observations.get(name) is some(observation)
+    and may_publish(archive, observation, dataset.release)
+    and had_its_period(archive, observation, dataset)
+}
+
+// Each dataset that's public `now` either was already, or reached a day that `was` allowed, or is
+// released today because `now` allows it.
+pub spec fn publishes_nothing_early(was: Archive, now: Archive) -> Bool {
+  every name, observation in now.observations {
+    every at, attempt in observation.attempts {
+      if attempt.dataset is some(dataset) and dataset.release <= now.today {
+        if was.observations.get(name)?.attempts.get(at)?.dataset == dataset {
+          dataset.release <= was.today or is_fair_release(was, name, dataset)
+        } else {
+          dataset.release == now.today and is_fair_release(now, name, dataset)
+        }
+      }
+    }
+  }
+}
+
+// A private dataset's release date is the first day that its sets allow, neither sooner nor later.
+pub proof fn release_is_first_allowed_day(
+  archive: Archive,
+  name: Name,
+  at: Size,
+  dataset: Dataset,
+) {
+  require archive.observations.has(name)
+  require archive.observations[name].attempts.get(at)?.dataset == dataset
+  require dataset.release > archive.today
+
+  claim may_publish(archive, archive.observations[name], dataset.release)
+  claim every day: Int {
+    if day < dataset.release { not may_publish(archive, archive.observations[name], day) }
+  }
+
+  due_is_fair(archive, name, at, dataset)
+}
+
+pub proof fn due_releases_are_not_early(was: Archive, now: Archive) {
+  require releases_only_due(was.observations, now.observations, now.sets, now.policy, now.today)
+
+  claim publishes_nothing_early(was, now)
+
+  all_due_are_fair(was)
+  all_due_are_fair(now)
+}
+
+proof fn all_due_are_fair(archive: Archive) {
+  claim every name, observation in archive.observations {
+    every at, attempt in observation.attempts {
+      if attempt.dataset is some(dataset)
+          and may_release(observation, dataset, archive.sets, archive.policy) {
+        is_fair_release(archive, name, dataset)
+      }
+    }
+  } by {
+    if attempt.dataset is some(dataset)
+        and may_release(observation, dataset, archive.sets, archive.policy) {
+      due_is_fair(archive, name, at, dataset)
+    }
+  }
+}
+
+proof fn due_is_fair(archive: Archive, name: Name, at: Size, dataset: Dataset) {
+  require archive.observations.has(name)
+  require archive.observations[name].attempts.get(at)?.dataset == dataset
+  require may_release(archive.observations[name], dataset, archive.sets, archive.policy)
+
+  claim is_fair_release(archive, name, dataset)
+
+  observation = archive.observations[name]
+  day = dataset.release
+  prove every set, _ in observation.sets {
+    if has_come(archive.sets[set].completion, day - archive.policy.exclusive_days) {
+      day - dataset.delivered >= archive.policy.exclusive_days
+    }
+  } by {
+    prove observation.is_settled(set, archive.policy, day - archive.policy.exclusive_days)
+  }
+
+  prove reaches_a_limit(observation, archive.sets, archive.policy, dataset.deadline)
+  prove any set, _ in observation.sets { archive.sets[set].has_ended(archive.policy, day) }
+}

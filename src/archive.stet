@@ -8,7 +8,7 @@ import time
 import ./dataset { Dataset }
 import ./days { Day, date_of, first_day, last_day }
 import ./exclusive_period { due_releases_are_not_early, publishes_nothing_early }
-import ./history { Action, Delivery, Event, FailureReport, Link, Repeat }
+import ./history { AccessWaiver, Action, Delivery, Event, FailureReport, Link, Repeat }
 import ./linked_set { LinkedSet }
 import ./observation { Attempt, Declined, Failure, Observation }
 import ./outer_limits {
@@ -16,6 +16,7 @@ import ./outer_limits {
   start_limits,
 }
 import ./policy { Name, Policy }
+import ./recording { fits, has_effect, names_fit, took_effect }
 import ./schedule {
   Observations, Sets, are_joined, is_completion, is_scheduled, other_sets_move_nothing,
   releases_only_due,
@@ -119,6 +120,13 @@ pub fn Archive.advance(edit self, date: time.Date) fails Problem {
 // Applies the next event. Returns the reason if it's declined, and then only the date moves on. If
 // it fails, nothing changes.
 pub fn Archive.record(edit self, event: Event) -> Declined? fails Problem {
+  claim succeeds == fits(old self, event)
+  claim if succeeds {
+    @today == event.date.day_number()
+      and (result is none) == has_effect(old self, event.action, @today)
+  }
+
+  claim if succeeds and result is none { took_effect(old self, self, event.action) }
   claim if fails { identical(self, old self) }
   claim if succeeds and result is not none {
     identical(@sets, old @sets) and identical(@observations, old @observations)
@@ -141,12 +149,14 @@ pub fn Archive.record(edit self, event: Event) -> Declined? fails Problem {
     :failure(report) => @report_failure(report)
     :request_repeat(repeat) => @request_repeat(repeat)
     :waive_repeat(repeat) => @waive_repeat(repeat)
-    :waive_access(waiver) => @waive_access(waiver.set)
+    :waive_access(waiver) => @waive_access(waiver)
   }
 }
 
 // Checks every name in an action, so that applying it can't fail halfway.
 fn Archive.check(self, action: Action) fails Problem {
+  claim succeeds == names_fit(self, action)
+
   match action {
     :link(link) => {
       if @sets.has(link.set) { fail :set_exists(link.set) }
@@ -177,6 +187,8 @@ fn Archive.check_attempt(self, name: Name, attempt: Int) fails Problem {
 
 fn Archive.link(edit self, link: Link) {
   require not @sets.has(link.set)
+
+  claim took_effect(old self, self, :link(link))
 
   // A set that joins data that's already here has data from today, and not from its delivery.
   has_data = link.observations.any(name => @observations.get(name)?.has_data() == true)
@@ -246,6 +258,8 @@ spec fn has_joined(
 }
 
 fn Archive.deliver(edit self, delivery: Delivery) -> Declined? {
+  claim (result is none) == has_effect(old self, :delivery(delivery), @today)
+  claim if result is none { took_effect(old self, self, :delivery(delivery)) }
   claim if result is not none { identical(self, old self) }
 
   edit observation = @observations[delivery.observation]
@@ -255,6 +269,7 @@ fn Archive.deliver(edit self, delivery: Delivery) -> Declined? {
   deadline = start_limits(edit @sets, observation, @policy, @today)
   spec started = @sets
   observation.deliver(at, Dataset.new(@today, deadline))
+  prove are_within_limits(@sets, @observations, @policy)
   proof other_sets_move_nothing(old @sets, @sets, @observations, @policy, @today)
   schedule.update(edit @sets, edit @observations, delivery.observation, @policy, @today)
   proof growth_undoes_nothing(old @sets, old @observations, @sets, @observations, @policy)
@@ -267,6 +282,10 @@ fn Archive.deliver(edit self, delivery: Delivery) -> Declined? {
 }
 
 fn Archive.report_failure(edit self, report: FailureReport) -> Declined? {
+  claim (result is none) == has_effect(old self, :failure(report), @today)
+  claim if result is none { took_effect(old self, self, :failure(report)) }
+  claim if result is not none { identical(self, old self) }
+
   failure = Failure { day: @today, cause: report.cause }
   declined = @observations[report.observation].report_failure(report.attempt - 1, failure)
   if declined is none {
@@ -278,6 +297,10 @@ fn Archive.report_failure(edit self, report: FailureReport) -> Declined? {
 }
 
 fn Archive.request_repeat(edit self, repeat: Repeat) -> Declined? {
+  claim (result is none) == has_effect(old self, :request_repeat(repeat), @today)
+  claim if result is none { took_effect(old self, self, :request_repeat(repeat)) }
+  claim if result is not none { identical(self, old self) }
+
   declined = @observations[repeat.observation].request_repeat(repeat.set, @policy, @today)
   if declined is none {
     schedule.update(edit @sets, edit @observations, repeat.observation, @policy, @today)
@@ -288,6 +311,10 @@ fn Archive.request_repeat(edit self, repeat: Repeat) -> Declined? {
 }
 
 fn Archive.waive_repeat(edit self, repeat: Repeat) -> Declined? {
+  claim (result is none) == has_effect(old self, :waive_repeat(repeat), @today)
+  claim if result is none { took_effect(old self, self, :waive_repeat(repeat)) }
+  claim if result is not none { identical(self, old self) }
+
   declined = @observations[repeat.observation].waive_repeat(repeat.set, @policy, @today)
   if declined is none {
     schedule.update(edit @sets, edit @observations, repeat.observation, @policy, @today)
@@ -297,7 +324,12 @@ fn Archive.waive_repeat(edit self, repeat: Repeat) -> Declined? {
   declined
 }
 
-fn Archive.waive_access(edit self, set: Name) -> Declined? {
+fn Archive.waive_access(edit self, waiver: AccessWaiver) -> Declined? {
+  claim (result is none) == has_effect(old self, :waive_access(waiver), @today)
+  claim if result is none { took_effect(old self, self, :waive_access(waiver)) }
+  claim if result is not none { identical(self, old self) }
+
+  set = waiver.set
   if @sets[set].waived is not none { return :already_waived }
   @sets[set].waived = @today
   proof other_sets_move_nothing(old @sets, @sets, @observations, @policy, @today)

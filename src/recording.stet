@@ -1,0 +1,137 @@
+// What each event has to do to an archive's facts, for the claims on `Archive.record`.
+import ./archive { Archive }
+import ./days { Day, last_day }
+import ./history { Action, Event }
+import ./observation { Failure }
+import ./policy { Name }
+
+// The event isn't backdated or too near the end of the calendar, and all of its names are right.
+pub spec fn fits(archive: Archive, event: Event) -> Bool {
+  day = event.date.day_number()
+  day >= archive.today
+    and day + archive.policy.outer_limit_days <= last_day
+    and day + archive.policy.request_days <= last_day
+    and names_fit(archive, event.action)
+}
+
+pub spec fn names_fit(archive: Archive, action: Action) -> Bool {
+  match action {
+    :link(link) => not archive.sets.has(link.set)
+      and every at, name in link.observations { not link.observations[..at].has(name) }
+    :delivery(delivery) => delivery.attempt <= tries(archive, delivery.observation)
+    :failure(report) => report.attempt <= tries(archive, report.observation)
+      and archive.policy.earns_repeat.has(report.cause)
+    :request_repeat(repeat) | :waive_repeat(repeat) =>
+      archive.sets.get(repeat.set) is some(set) and set.observations.has(repeat.observation)
+    :waive_access(waiver) => archive.sets.has(waiver.set)
+  }
+}
+
+// An action that fits is declined unless this holds.
+pub spec fn has_effect(archive: Archive, action: Action, day: Day) -> Bool {
+  match action {
+    :link(_) => true
+    :delivery(delivery) => delivered(archive, delivery.observation, delivery.attempt) is none
+    :failure(report) => failure(archive, report.observation, report.attempt) is none
+    :request_repeat(repeat) => is_owed(archive, repeat.set, repeat.observation, day)
+      and not has_open_repeat(archive, repeat.observation)
+    :waive_repeat(repeat) => is_owed(archive, repeat.set, repeat.observation, day)
+    :waive_access(waiver) => archive.sets.get(waiver.set)?.waived is none
+  }
+}
+
+// The action changed just the fact that it names. An Archive's own claims then fix every date.
+pub spec fn took_effect(was: Archive, now: Archive, action: Action) -> Bool {
+  has_the_sets(was, now, action)
+    and has_the_attempts(was, now, action)
+    and has_the_waivers(was, now, action)
+}
+
+spec fn has_the_sets(was: Archive, now: Archive, action: Action) -> Bool {
+  every name: Name {
+    (before, after) = (was.sets.get(name), now.sets.get(name))
+    if action is :link(link) and link.set == name {
+      after is some(set)
+        and set.team == link.team
+        and set.observations == link.observations
+        and set.linked == now.today
+    } else {
+      after?.team == before?.team
+        and after?.observations == before?.observations
+        and after?.linked == before?.linked
+    }
+  }
+}
+
+spec fn has_the_attempts(was: Archive, now: Archive, action: Action) -> Bool {
+  every name: Name {
+    expected_tries = match action {
+      :link(link) if link.observations.has(name) => max(tries(was, name), 1)
+      :request_repeat(repeat) if repeat.observation == name => tries(was, name) + 1
+      else => tries(was, name)
+    }
+
+    tries(now, name) == expected_tries and every attempt: Int {
+      is_delivery =
+        action is :delivery(sent) and sent.observation == name and sent.attempt == attempt
+      expected_day: Day? = if is_delivery { now.today } else { delivered(was, name, attempt) }
+      expected_failure = if action is :failure(report)
+          and report.observation == name
+          and report.attempt == attempt {
+        Failure { day: now.today, cause: report.cause }
+      } else {
+        failure(was, name, attempt)
+      }
+
+      delivered(now, name, attempt) == expected_day
+        and failure(now, name, attempt) == expected_failure
+    }
+  }
+}
+
+spec fn has_the_waivers(was: Archive, now: Archive, action: Action) -> Bool {
+  every set: Name {
+    waives_access = action is :waive_access(waiver) and waiver.set == set
+    now.sets.get(set)?.waived == (if waives_access { now.today } else { was.sets.get(set)?.waived })
+      and every name: Name {
+        waives =
+          action is :waive_repeat(repeat) and repeat.set == set and repeat.observation == name
+        repeat_waiver(now, set, name)
+          == if waives { now.today } else { repeat_waiver(was, set, name) }
+      }
+  }
+}
+
+// On `day` the set includes the observation and hasn't waived its repeat, which is open or can
+// still be asked for.
+pub spec fn is_owed(archive: Archive, set: Name, name: Name, day: Day) -> Bool {
+  can_ask = failure(archive, name, tries(archive, name)) is some(latest)
+    and archive.policy.earns_repeat.get(latest.cause) == true
+    and day - latest.day <= archive.policy.request_days
+
+  archive.observations.get(name)?.sets.has(set) == true
+    and repeat_waiver(archive, set, name) is none
+    and (can_ask or has_open_repeat(archive, name))
+}
+
+// A repeat was approved, and has neither been delivered nor failed.
+pub spec fn has_open_repeat(archive: Archive, name: Name) -> Bool {
+  latest = tries(archive, name)
+  latest > 1 and delivered(archive, name, latest) is none and failure(archive, name, latest) is none
+}
+
+pub spec fn tries(archive: Archive, name: Name) -> Int {
+  archive.observations.get(name)?.attempts.size else 0
+}
+
+spec fn delivered(archive: Archive, name: Name, attempt: Int) -> Day? {
+  archive.observations.get(name)?.attempts.get(attempt - 1)?.dataset?.delivered
+}
+
+pub spec fn failure(archive: Archive, name: Name, attempt: Int) -> Failure? {
+  archive.observations.get(name)?.attempts.get(attempt - 1)?.failure
+}
+
+spec fn repeat_waiver(archive: Archive, set: Name, name: Name) -> Day? {
+  archive.observations.get(name)?.waiver(set)
+}

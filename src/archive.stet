@@ -16,7 +16,10 @@ import ./outer_limits {
   start_limits,
 }
 import ./policy { Name, Policy }
-import ./recording { fits, has_effect, names_fit, took_effect }
+import ./recording {
+  effect_loses_no_repeat, fits, has_effect, has_open_repeat, is_in_calendar, is_owed,
+  loses_no_repeat, names_fit, took_effect,
+}
 import ./schedule {
   Observations, Sets, are_joined, is_completion, is_scheduled, other_sets_move_nothing,
   releases_only_due,
@@ -130,6 +133,20 @@ pub fn Archive.record(edit self, event: Event) -> Declined? fails Problem {
   claim if fails { identical(self, old self) }
   claim if succeeds and result is not none {
     identical(@sets, old @sets) and identical(@observations, old @observations)
+  }
+
+  // A set that asks in time for a repeat that it has earned gets it, whoever else has asked.
+  claim if event.action is :request_repeat(asked)
+      and is_in_calendar(old self, event.date.day_number())
+      and is_owed(old self, asked.set, asked.observation, event.date.day_number()) {
+    succeeds
+      and has_open_repeat(self, asked.observation)
+      and is_owed(self, asked.set, asked.observation, @today)
+  }
+
+  // No other team can waive it, or take it away by any other event.
+  claim if succeeds { loses_no_repeat(old self, self, event.action) } by {
+    effect_loses_no_repeat(old self, self, event.action)
   }
 
   // No data is released before its sets' access allows.

@@ -5,13 +5,15 @@ import ./history { Action, Event }
 import ./observation { Failure }
 import ./policy { Name }
 
-// The event isn't backdated or too near the end of the calendar, and all of its names are right.
 pub spec fn fits(archive: Archive, event: Event) -> Bool {
-  day = event.date.day_number()
+  is_in_calendar(archive, event.date.day_number()) and names_fit(archive, event.action)
+}
+
+// The day isn't backdated, or so late that the policy's limits would pass the year 9999.
+pub spec fn is_in_calendar(archive: Archive, day: Day) -> Bool {
   day >= archive.today
     and day + archive.policy.outer_limit_days <= last_day
     and day + archive.policy.request_days <= last_day
-    and names_fit(archive, event.action)
 }
 
 pub spec fn names_fit(archive: Archive, action: Action) -> Bool {
@@ -114,6 +116,27 @@ pub spec fn is_owed(archive: Archive, set: Name, name: Name, day: Day) -> Bool {
     and (can_ask or has_open_repeat(archive, name))
 }
 
+// The harm: a repeat that was owed is still owed, unless the action is that set's own waiver, or is
+// the open repeat's delivery or failure.
+pub spec fn loses_no_repeat(was: Archive, now: Archive, action: Action) -> Bool {
+  every set: Name, name: Name {
+    is_its_outcome = match action {
+      :waive_repeat(waiver) => waiver.set == set and waiver.observation == name
+      :delivery(sent) => sent.observation == name and is_open_repeat(was, name, sent.attempt)
+      :failure(report) => report.observation == name and is_open_repeat(was, name, report.attempt)
+      :link(_) | :request_repeat(_) | :waive_access(_) => false
+    }
+
+    if is_owed(was, set, name, now.today) and not is_its_outcome {
+      is_owed(now, set, name, now.today)
+    }
+  }
+}
+
+spec fn is_open_repeat(archive: Archive, name: Name, attempt: Int) -> Bool {
+  has_open_repeat(archive, name) and attempt == tries(archive, name)
+}
+
 // A repeat was approved, and has neither been delivered nor failed.
 pub spec fn has_open_repeat(archive: Archive, name: Name) -> Bool {
   latest = tries(archive, name)
@@ -134,4 +157,25 @@ pub spec fn failure(archive: Archive, name: Name, attempt: Int) -> Failure? {
 
 spec fn repeat_waiver(archive: Archive, set: Name, name: Name) -> Day? {
   archive.observations.get(name)?.waiver(set)
+}
+
+pub proof fn effect_loses_no_repeat(was: Archive, now: Archive, action: Action) {
+  claim if identical(now.policy, was.policy)
+      and names_fit(was, action)
+      and has_effect(was, action, now.today)
+      and took_effect(was, now, action) {
+    loses_no_repeat(was, now, action)
+  }
+
+  if names_fit(was, action) and took_effect(was, now, action) {
+    prove every name, observation in was.observations {
+      every set, _ in observation.sets {
+        now.sets.has(set) and now.sets[set].observations.has(name)
+      }
+    }
+
+    prove every name, observation in was.observations {
+      every set, _ in observation.sets { now.observations.get(name)?.sets.has(set) == true }
+    }
+  }
 }

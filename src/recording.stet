@@ -33,8 +33,8 @@ pub spec fn names_fit(archive: Archive, action: Action) -> Bool {
 pub spec fn has_effect(archive: Archive, action: Action, day: Day) -> Bool {
   match action {
     :link(_) => true
-    :delivery(delivery) => delivered(archive, delivery.observation, delivery.attempt) is none
-    :failure(report) => failure(archive, report.observation, report.attempt) is none
+    :delivery(delivery) => delivered_on(archive, delivery.observation, delivery.attempt) is none
+    :failure(report) => failure_of(archive, report.observation, report.attempt) is none
     :request_repeat(repeat) => is_owed(archive, repeat.set, repeat.observation, day)
       and not has_open_repeat(archive, repeat.observation)
     :waive_repeat(repeat) => is_owed(archive, repeat.set, repeat.observation, day)
@@ -76,17 +76,17 @@ spec fn has_the_attempts(was: Archive, now: Archive, action: Action) -> Bool {
     tries(now, name) == expected_tries and every attempt: Int {
       is_delivery =
         action is :delivery(sent) and sent.observation == name and sent.attempt == attempt
-      expected_day: Day? = if is_delivery { now.today } else { delivered(was, name, attempt) }
+      expected_day: Day? = if is_delivery { now.today } else { delivered_on(was, name, attempt) }
       expected_failure = if action is :failure(report)
           and report.observation == name
           and report.attempt == attempt {
         Failure { day: now.today, cause: report.cause }
       } else {
-        failure(was, name, attempt)
+        failure_of(was, name, attempt)
       }
 
-      delivered(now, name, attempt) == expected_day
-        and failure(now, name, attempt) == expected_failure
+      delivered_on(now, name, attempt) == expected_day
+        and failure_of(now, name, attempt) == expected_failure
     }
   }
 }
@@ -107,7 +107,7 @@ spec fn has_the_waivers(was: Archive, now: Archive, action: Action) -> Bool {
 // On `day` the set includes the observation and hasn't waived its repeat, which is open or can
 // still be asked for.
 pub spec fn is_owed(archive: Archive, set: Name, name: Name, day: Day) -> Bool {
-  can_ask = failure(archive, name, tries(archive, name)) is some(latest)
+  can_ask = failure_of(archive, name, tries(archive, name)) is some(latest)
     and archive.policy.earns_repeat.get(latest.cause) == true
     and day - latest.day <= archive.policy.request_days
 
@@ -140,18 +140,20 @@ spec fn is_open_repeat(archive: Archive, name: Name, attempt: Int) -> Bool {
 // A repeat was approved, and has neither been delivered nor failed.
 pub spec fn has_open_repeat(archive: Archive, name: Name) -> Bool {
   latest = tries(archive, name)
-  latest > 1 and delivered(archive, name, latest) is none and failure(archive, name, latest) is none
+  latest > 1
+    and delivered_on(archive, name, latest) is none
+    and failure_of(archive, name, latest) is none
 }
 
 pub spec fn tries(archive: Archive, name: Name) -> Int {
   archive.observations.get(name)?.attempts.size else 0
 }
 
-spec fn delivered(archive: Archive, name: Name, attempt: Int) -> Day? {
+spec fn delivered_on(archive: Archive, name: Name, attempt: Int) -> Day? {
   archive.observations.get(name)?.attempts.get(attempt - 1)?.dataset?.delivered
 }
 
-pub spec fn failure(archive: Archive, name: Name, attempt: Int) -> Failure? {
+pub spec fn failure_of(archive: Archive, name: Name, attempt: Int) -> Failure? {
   archive.observations.get(name)?.attempts.get(attempt - 1)?.failure
 }
 

@@ -6,6 +6,7 @@ import ./days { date_of }
 import ./linked_set { Basis, LinkedSet }
 import ./observation { Observation }
 import ./policy { Name }
+import ./recording { failure_of, has_open_repeat, is_owed, tries }
 
 // Each list is in the order that the history first named its sets or observations.
 pub data Report {
@@ -51,12 +52,21 @@ pub fn Report.of(archive: Archive) -> Report {
   }
 
   claim every row in result.repeats { is_earned(archive, row) }
+
+  // Every repeat that's owed is listed, with just the sets that it's owed to, and its last day.
+  claim every row in result.repeats { is_outstanding(archive, row) }
+  claim every set: Name, name: Name {
+    if is_owed(archive, set, name, archive.today) {
+      any row in result.repeats { row.observation == name }
+    }
+  }
+
   claim every row in result.datasets { is_faithful(archive, row) }
 
   Report {
     today: date_of(archive.today),
     sets: archive.sets.map((name, set) => set_row(archive, name, set)),
-    repeats: archive.observations.filter_map((name, each) => repeat_row(archive, name, each)),
+    repeats: repeat_rows(archive),
     datasets: dataset_rows(archive),
   }
 }
@@ -67,6 +77,23 @@ spec fn is_earned(archive: Archive, row: RepeatRow) -> Bool {
     and attempt.failure is some(failure)
     and failure.cause == row.cause
     and archive.policy.earns_repeat.get(row.cause) == true
+}
+
+spec fn is_outstanding(archive: Archive, row: RepeatRow) -> Bool {
+  opaque
+
+  tried = tries(archive, row.observation)
+  has_its_terms = if has_open_repeat(archive, row.observation) {
+    row.attempt == tried and row.request_by is none
+  } else {
+    row.attempt == tried + 1
+      and failure_of(archive, row.observation, tried) is some(latest)
+      and row.request_by?.day_number() == latest.day + archive.policy.request_days
+  }
+
+  has_its_terms and not row.sets.is_empty() and every set: Name {
+    row.sets.has(set) == is_owed(archive, set, row.observation, archive.today)
+  }
 }
 
 // The row gives the archive's release date, and says "everyone" exactly from that day on. Until
@@ -97,7 +124,51 @@ fn set_row(archive: Archive, name: Name, set: LinkedSet) -> SetRow {
   }
 }
 
+fn repeat_rows(archive: Archive) -> List<RepeatRow> {
+  claim every at, row in result {
+    result[..at].all(earlier => earlier.observation != row.observation)
+  }
+
+  claim every row in result { is_earned(archive, row) and is_outstanding(archive, row) }
+  claim every set: Name, name: Name {
+    if is_owed(archive, set, name, archive.today) {
+      any row in result { row.observation == name }
+    }
+  }
+
+  var rows = List<RepeatRow>()
+  for name, observation in archive.observations {
+    invariant every at, row in rows {
+      rows[..at].all(earlier => earlier.observation != row.observation)
+    }
+
+    invariant every row in rows {
+      not _rest.has(row.observation) and is_earned(archive, row) and is_outstanding(archive, row)
+    }
+
+    invariant every set: Name, other: Name {
+      if is_owed(archive, set, other, archive.today) and not _rest.has(other) {
+        any row in rows { row.observation == other }
+      }
+    }
+
+    if repeat_row(archive, name, observation) is some(row) { rows.push(row) }
+  }
+
+  rows
+}
+
 fn repeat_row(archive: Archive, name: Name, observation: Observation) -> RepeatRow? {
+  proved require identical(archive.observations.get(name), observation)
+
+  claim if result is some(row) {
+    row.observation == name and is_earned(archive, row) and is_outstanding(archive, row)
+  }
+
+  claim if result is none {
+    every set: Name { not is_owed(archive, set, name, archive.today) }
+  }
+
   tried = observation.attempts.size
   (failed_attempt, request_by): (Int, time.Date?) = match observation.status(archive.policy) {
     :repeat_open => (tried - 1, none)

@@ -35,6 +35,15 @@ pub spec fn LinkedSet.has_ended(self, policy: Policy, day: Int) -> Bool {
     or has_come(@completion, day - policy.exclusive_days)
 }
 
+// `basis` ends the set's access on exactly this day.
+pub spec fn LinkedSet.ends_by(self, basis: Basis, policy: Policy, end: Int) -> Bool {
+  match basis {
+    :period => @completion is some(day) and end == day + policy.exclusive_days
+    :outer_limit => @started is some(day) and end == day + policy.outer_limit_days
+    :waiver => @waived is some(day) and end == day
+  }
+}
+
 // A set has no term until it has data.
 pub fn LinkedSet.term(self, policy: Policy) -> Term? {
   claim (result is none) == (@started is none)
@@ -46,13 +55,7 @@ pub fn LinkedSet.term(self, policy: Policy) -> Term? {
   }
 
   // And nothing else ends it.
-  claim if result is some(term) and @started is some(started) {
-    match term.basis {
-      :period => @completion is some(day) and term.end == day + policy.exclusive_days
-      :outer_limit => term.end == started + policy.outer_limit_days
-      :waiver => @waived == term.end
-    }
-  }
+  claim if result is some(term) { @ends_by(term.basis, policy, term.end) }
 
   var term = Term { end: try @outer_limit(policy), basis: :outer_limit }
   if @completion is some(day) and day + policy.exclusive_days <= term.end {

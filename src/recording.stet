@@ -149,7 +149,7 @@ pub spec fn tries(archive: Archive, name: Name) -> Int {
   archive.observations.get(name)?.attempts.size else 0
 }
 
-spec fn delivered_on(archive: Archive, name: Name, attempt: Int) -> Day? {
+pub spec fn delivered_on(archive: Archive, name: Name, attempt: Int) -> Day? {
   archive.observations.get(name)?.attempts.get(attempt - 1)?.dataset?.delivered
 }
 

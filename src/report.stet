@@ -2,11 +2,11 @@
 import json { Json }
 import time
 import ./archive { Archive }
-import ./days { date_of }
+import ./days { date_of, has_come }
 import ./linked_set { Basis, LinkedSet }
 import ./observation { Observation }
 import ./policy { Name }
-import ./recording { failure_of, has_open_repeat, is_owed, tries }
+import ./recording { delivered_on, failure_of, has_open_repeat, is_owed, tries }
 
 // Each list is in the order that the history first named its sets or observations.
 pub data Report {
@@ -61,7 +61,17 @@ pub fn Report.of(archive: Archive) -> Report {
     }
   }
 
+  // Every dataset is listed once, with its dates and just its readers.
   claim every row in result.datasets { is_faithful(archive, row) }
+  claim has_no_dataset_twice(result.datasets)
+  claim every name: Name, attempt: Int {
+    if delivered_on(archive, name, attempt) is not none { lists(result.datasets, name, attempt) }
+  }
+
+  // So is every set, with the days that it was completed and that its access ends.
+  claim result.today.day_number() == archive.today
+  claim result.sets.map(row => row.set) == archive.sets.keys()
+  claim every row in result.sets { is_true_of_set(archive, row) }
 
   Report {
     today: date_of(archive.today),
@@ -96,20 +106,53 @@ spec fn is_outstanding(archive: Archive, row: RepeatRow) -> Bool {
   }
 }
 
-// The row gives the archive's release date, and says "everyone" exactly from that day on. Until
-// then, it names only teams whose sets include the observation.
+// The row gives the archive's dates, and says "everyone" exactly from the release on. Until then,
+// it names all the teams whose sets include the observation, and no others.
 spec fn is_faithful(archive: Archive, row: DatasetRow) -> Bool {
   archive.observations.get(row.observation) is some(observation)
     and observation.attempts.get(row.attempt - 1) is some(attempt)
     and attempt.dataset is some(dataset)
+    and row.has_failed == (attempt.failure is not none)
+    and row.delivered.day_number() == dataset.delivered
     and row.release == time.Date.from_day_number(dataset.release)
     and (row.readers is :everyone) == (dataset.release <= archive.today)
-    and if row.readers is :teams(teams) {
-      every team in teams { archive.is_owner(team, row.observation) }
+    and if row.readers is :teams(teams) { are_the_owners(archive, teams, row.observation) }
+}
+
+spec fn are_the_owners(archive: Archive, teams: [Name], observation: Name) -> Bool {
+  every team: Name { teams.has(team) == archive.is_owner(team, observation) }
+}
+
+spec fn lists(rows: [DatasetRow], observation: Name, attempt: Int) -> Bool {
+  any row in rows { row.observation == observation and row.attempt == attempt }
+}
+
+spec fn has_no_dataset_twice(rows: [DatasetRow]) -> Bool {
+  every later in 0..rows.size {
+    every earlier in 0..later {
+      rows[earlier].observation != rows[later].observation
+        or rows[earlier].attempt < rows[later].attempt
+    }
+  }
+}
+
+spec fn is_true_of_set(archive: Archive, row: SetRow) -> Bool {
+  set = archive.sets.get(row.set) else return false
+  row.team == set.team
+    and row.completed?.day_number()
+      == (if has_come(set.completion, archive.today) { set.completion } else { none })
+    and (row.access_ends is none) == (set.started is none)
+    and (row.basis is none) == (set.started is none)
+    and if row.access_ends is some(end) and row.basis is some(basis) {
+      set.ends_by(basis, archive.policy, end.day_number())
+        and not set.has_ended(archive.policy, end.day_number() - 1)
     }
 }
 
 fn set_row(archive: Archive, name: Name, set: LinkedSet) -> SetRow {
+  claim result.set == name
+  claim if archive.sets.get(name) == set { is_true_of_set(archive, result) }
+
   term = set.term(archive.policy)
   SetRow {
     set: name,
@@ -191,10 +234,33 @@ fn repeat_row(archive: Archive, name: Name, observation: Observation) -> RepeatR
 
 fn dataset_rows(archive: Archive) -> List<DatasetRow> {
   claim every row in result { is_faithful(archive, row) }
+  claim has_no_dataset_twice(result)
+  claim every name: Name, attempt: Int {
+    if delivered_on(archive, name, attempt) is not none { lists(result, name, attempt) }
+  }
 
   var rows = List<DatasetRow>()
   for name, observation in archive.observations {
+    invariant has_no_dataset_twice(rows)
+    invariant every row in rows { is_faithful(archive, row) and not _rest.has(row.observation) }
+    invariant every other: Name, number: Int {
+      if delivered_on(archive, other, number) is not none and not _rest.has(other) {
+        lists(rows, other, number)
+      }
+    }
+
+    spec earlier = rows
     for at, attempt in observation.attempts {
+      invariant has_no_dataset_twice(rows) and earlier.is_prefix_of(rows)
+      invariant every row in rows { is_faithful(archive, row) }
+      invariant every i in earlier.size..rows.size {
+        rows[i].observation == name and rows[i].attempt <= at
+      }
+
+      invariant every number in 1..=at {
+        if delivered_on(archive, name, number) is not none { lists(rows, name, number) }
+      }
+
       dataset = attempt.dataset else continue
       rows.push(DatasetRow {
         observation: name,
@@ -215,9 +281,16 @@ fn dataset_rows(archive: Archive) -> List<DatasetRow> {
 }
 
 fn owners(archive: Archive, observation: Name) -> List<Name> {
-  claim every team in result { archive.is_owner(team, observation) }
+  claim are_the_owners(archive, result, observation)
 
   var teams = Set<Name>()
-  for set, _ in archive.observations[observation].sets { teams.add(archive.sets[set].team) }
+  members = archive.observations[observation].sets
+  for set, _ in members {
+    invariant every team in teams { archive.is_owner(team, observation) }
+    invariant every done, _ in members { _rest.has(done) or teams.has(archive.sets[done].team) }
+
+    teams.add(archive.sets[set].team)
+  }
+
   teams.keys()
 }

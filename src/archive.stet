@@ -74,11 +74,12 @@ pub type Archive {
   // An observation knows exactly which sets include it, so the claims above miss none.
   claim are_joined(@sets, @observations)
 
-spec fn Archive.keeps_public(self, was: Archive) -> Bool {
+// This goes by the new day, so it also covers data whose release day came between two events.
+pub spec fn Archive.keeps_public(self, was: Archive) -> Bool {
   @today >= was.today
     and identical(@policy, was.policy)
     and every name, observation in was.observations {
-      @observations.has(name) and @observations[name].keeps_public(observation, was.today)
+      @observations.has(name) and @observations[name].keeps_public(observation, @today)
     }
 }
 

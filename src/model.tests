@@ -2,11 +2,11 @@
 // and asks of each dataset whether anything still keeps it private. It calls none of the library.
 import random
 import ./archive { Archive }
-import ./days { date_of }
+import ./days { date_of, first_day, last_day }
 import ./helpers { delivery, failure, link, request_repeat, waive_access, waive_repeat }
 import ./history { Action, Event }
 import ./policy { Name, Policy, Sharing }
-import ./replay { replay }
+import ./replay { DeclinedEvent, replay }
 import ./report { DatasetRow, Readers, RepeatRow, Report }
 
 data ModelSet {
@@ -96,6 +96,8 @@ fn Model.set_at(self, set: Name) -> Int? { @sets.find_where(one => one.name == s
 
 // Returns whether the action has an effect, or none if it doesn't fit the history.
 fn Model.apply(edit self, action: Action) -> Bool? {
+  if last_day - @today < max(@policy.outer_limit_days, @policy.request_days) { return none }
+
   match action {
     :link(new) => {
       if @set_at(new.set) is not none { return none }
@@ -191,6 +193,7 @@ fn expect_same(archive: Archive, model: Model) {
     expect row.completed == set.complete_since.map(day => date_of(day))
     expect (row.access_ends is none) == (set.data_since is none)
     if row.access_ends is some(end) { expect (report.today < end) == model.is_exclusive(set) }
+    expect row.team == set.team
   }
 
   for row in datasets {
@@ -228,6 +231,13 @@ fn random_event(edit rng: random.Rng, model: Model) -> Event {
   }
 }
 
+// A run starts on one of these days. One near the end has its last events refused.
+table Era        | start: Int {
+  ordinary       | 0
+  calendar_start | first_day
+  calendar_end   | last_day - 40
+}
+
 type Span = Int where 0 <= it <= 15
 
 test "the library agrees with the model after every event and on every day" (
@@ -236,6 +246,7 @@ test "the library agrees with the model after every event and on every day" (
   extra_days: Span,
   request_days: Span,
   shared_release: Sharing,
+  era: Era,
 ) {
   policy = Policy {
     exclusive_days,
@@ -245,17 +256,29 @@ test "the library agrees with the model after every event and on every day" (
     earns_repeat: Map.of_pairs([("guide_star", true), ("wrong_target", false)]),
   }
 
-  var rng = random.new(seed), archive = Archive.new(policy), model = Model { policy }
-  var history = List<Event>(), daily_reports = List<Report>()
-  archive.advance(date_of(0))
+  var rng = random.new(seed)
+  var archive = Archive.new(policy)
+  var model = Model { policy, today: era.start }
+  var history = List<Event>(), daily_reports = List<Report>(), declined = List<DeclinedEvent>()
+  archive.advance(date_of(model.today))
   for _ in 0..100 {
-    if rng.below(3) == 0 {
+    if rng.below(3) == 0 and model.today < last_day {
       daily_reports.push(Report.of(archive))
       model.next_day()
       archive.advance(date_of(model.today))
     } else {
       event = random_event(edit rng, model)
-      has_effect: Bool? = (archive.record(event) is none) catch _ { none }
+      has_effect: Bool? = {
+        outcome = archive.record(event)
+        if outcome is some(reason) {
+          declined.push(DeclinedEvent { date: event.date, action: event.action, reason })
+        }
+
+        outcome is none
+      } catch _ {
+        none
+      }
+
       expect has_effect == model.apply(event.action)
       if has_effect is not none { history.push(event) }
     }
@@ -265,6 +288,8 @@ test "the library agrees with the model after every event and on every day" (
 
   // Later events never change what the history says about an earlier day.
   for report in daily_reports {
-    expect replay(policy, history, report.today).report == report
+    replayed = replay(policy, history, report.today)
+    expect replayed.report == report
+    expect replayed.declined == declined.filter(event => event.date <= report.today)
   }
 }

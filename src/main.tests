@@ -57,6 +57,95 @@ test "a mistake in the history is reported by its line, and nothing is printed" 
   })
 }
 
+fn line(date: Str, kind: Str, fields: Str) -> Text {
+  `{"date":"` + date + `","type":"` + kind + `",` + fields + "}"
+}
+
+test "each event that doesn't fit is explained" with scenarios {
+  (kind, fields, message): (Str, Str, Str) = each(
+    ("link", `"set":"b","team":"red","observations":["y","y"]`, "observation y is listed twice"),
+    ("waive_access", `"set":"b"`, "there's no set b"),
+    ("delivery", `"observation":"y"`, "no set includes observation y"),
+    ("delivery", `"observation":"x","attempt":2`, "observation x has no approved attempt 2"),
+    ("failure", `"observation":"x","cause":"rain"`, "the policy doesn't list the cause rain"),
+    ("request_repeat", `"set":"a","observation":"y"`, "set a doesn't include observation y"),
+  )
+
+  with_tool(() => {
+    expect run_on([link_line, line("2027-01-02", kind, fields)]) == complaint("line 2: {message}")
+  })
+}
+
+test "an event too near the end of the calendar is explained" with scenarios {
+  with_tool(() => {
+    expect run_command("policy - --today 9999-12-31", input: link_line.replace("2027", "9999"))
+      == complaint("line 1: the policy's limits would run past the year 9999")
+  })
+}
+
+test "each declined event is printed with its own reason" with scenarios {
+  repeat = `"set":"a","observation":"x"`
+  failure = `"observation":"x","cause":"guide_star"`
+  history = [
+    line("2026-01-01", "link", `"set":"a","team":"red","observations":["x","y"]`),
+    line("2026-01-02", "request_repeat", repeat),
+    line("2026-01-03", "delivery", `"observation":"x"`),
+    line("2026-01-04", "delivery", `"observation":"x"`),
+    line("2026-01-05", "failure", failure),
+    line("2026-01-06", "failure", failure),
+    line("2026-01-07", "request_repeat", repeat),
+    line("2026-01-08", "request_repeat", repeat),
+    line("2026-01-09", "waive_repeat", repeat),
+    line("2026-01-10", "waive_repeat", repeat),
+    line("2026-01-11", "waive_access", `"set":"a"`),
+    line("2026-01-12", "waive_access", `"set":"a"`),
+    line("2026-01-13", "failure", failure.replace(`"x"`, `"y"`)),
+    line("2026-04-14", "request_repeat", repeat.replace(`"x"`, `"y"`)),
+  ]
+
+  with_tool(() => {
+    expect run_on([history.join("\n")]).stdout.cut_text("Declined events\n").1 == """
+      date        event                          reason
+      2026-01-02  a asks to repeat x             the observation hasn't failed
+      2026-01-04  x attempt 1 is delivered       its data was already delivered
+      2026-01-06  x attempt 1 fails              its failure was already reported
+      2026-01-08  a asks to repeat x             a repeat is already open
+      2026-01-10  a waives the repeat of x       the set already waived this
+      2026-01-12  a waives its exclusive access  the set already waived this
+      2026-04-14  a asks to repeat y             the time to ask for a repeat has run out
+
+      """
+  })
+}
+
+test "data is printed as private on its last exclusive day, and as public on the next"
+    with scenarios {
+  history = [
+    link_line,
+    link_line.replace(`"a"`, `"b"`).replace("red", "everyone"),
+    delivery_line,
+  ].join("\n")
+  with_tool(() => {
+    expect run_command("policy - --today 2028-01-01", input: history).stdout
+      .contains("2027-01-02  2028-01-02  only red, everyone\n")
+    expect run_command("policy - --today 2028-01-02", input: history).stdout
+      .contains("2027-01-02  2028-01-02  everyone\n")
+  })
+}
+
+test "the JSON has each repeat's sets and last day, and says who may read" with scenarios {
+  with_tool(() => {
+    printed = run_command("policy history --today 2027-01-09 --json").stdout
+    expect printed.contains(
+      `"repeats":[{"observation":"m110","attempt":2,"cause":"guide_star","sets":["dwarfs"]},`
+        + `{"observation":"vela","attempt":2,"cause":"safe_mode","request_by":"2027-02-18",`
+        + `"sets":["pulsars"]}]`
+    )
+    expect printed.contains(`"release":"2026-07-10","readers":"everyone"`)
+    expect printed.contains(`"release":"2027-07-01","readers":{"teams":["rubin","leavitt"]}`)
+  })
+}
+
 test "a wrong policy exits with 1, and a wrong command line with 2" with scenarios {
   with_tool(() => {
     wrong_policy = run_command("history history")

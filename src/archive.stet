@@ -111,10 +111,17 @@ pub Problem is Shown {
   }
 }
 
-pub fn Archive.new(policy: Policy) -> Archive { Archive { policy, today: first_day } }
+pub fn Archive.new(policy: Policy) -> Archive {
+  claim identical(result.policy, policy) and result.today == first_day and result.sets.is_empty()
+
+  Archive { policy, today: first_day }
+}
 
 // Lets time pass. It never runs backward, since that could make public data private.
 pub fn Archive.advance(edit self, date: time.Date) fails Problem {
+  claim succeeds == (date.day_number() >= old @today)
+  claim @today == max(date.day_number(), old @today)
+  claim identical(@sets, old @sets) and identical(@observations, old @observations)
   claim publishes_nothing_early(old self, self) by { due_releases_are_not_early(old self, self) }
 
   if date.day_number() < @today { fail :backdated(date_of(@today)) }
@@ -124,6 +131,7 @@ pub fn Archive.advance(edit self, date: time.Date) fails Problem {
 // Applies the next event. Returns the reason if it's declined, and then only the date moves on. If
 // it fails, nothing changes.
 pub fn Archive.record(edit self, event: Event) -> Declined? fails Problem {
+  // It takes just the events that fit, and each changes only the fact that it names.
   claim succeeds == fits(old self, event)
   claim if succeeds {
     @today == event.date.day_number()

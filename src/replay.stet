@@ -23,6 +23,7 @@ pub fn replay(policy: Policy, history: [Event], today: time.Date) -> Replay fail
   // It reports on an Archive that has recorded each event up to today, so all its claims apply.
   claim if succeeds {
     is_in_order(history)
+      and result.report.today == today
       and archive_on(policy, history, today) is some(archive)
       and Report.of(archive) returns _
       and result.report == Report.of(archive)

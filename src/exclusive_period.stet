@@ -1,4 +1,6 @@
-// Rule 5 of NOTES.md in a team's own terms, and the proof that it follows from an Archive's claims.
+// Rule 5 of NOTES.md in a team's own terms, for the claims on `Archive.record` and `advance`.
+part proofs/exclusive_period
+
 import ./archive { Archive }
 import ./dataset { Dataset }
 import ./days { has_come }
@@ -90,50 +92,4 @@ pub proof fn release_is_first_allowed_day(
   }
 
   due_is_fair(archive, name, at, dataset)
-}
-
-pub proof fn due_releases_are_not_early(was: Archive, now: Archive) {
-  require releases_only_due(was.observations, now.observations, now.sets, now.policy, now.today)
-
-  claim publishes_nothing_early(was, now)
-
-  all_due_are_fair(was)
-  all_due_are_fair(now)
-}
-
-proof fn all_due_are_fair(archive: Archive) {
-  claim every name, observation in archive.observations {
-    every at, attempt in observation.attempts {
-      if attempt.dataset is some(dataset)
-          and may_release(observation, dataset, archive.sets, archive.policy) {
-        is_fair_release(archive, name, dataset)
-      }
-    }
-  } by {
-    if attempt.dataset is some(dataset)
-        and may_release(observation, dataset, archive.sets, archive.policy) {
-      due_is_fair(archive, name, at, dataset)
-    }
-  }
-}
-
-proof fn due_is_fair(archive: Archive, name: Name, at: Size, dataset: Dataset) {
-  require archive.observations.has(name)
-  require archive.observations[name].attempts.get(at)?.dataset == dataset
-  require may_release(archive.observations[name], dataset, archive.sets, archive.policy)
-
-  claim is_fair_release(archive, name, dataset)
-
-  observation = archive.observations[name]
-  day = dataset.release
-  prove every set, _ in observation.sets {
-    if has_come(archive.sets[set].completion, day - archive.policy.exclusive_days) {
-      day - dataset.delivered >= archive.policy.exclusive_days
-    }
-  } by {
-    prove observation.is_settled(set, archive.policy, day - archive.policy.exclusive_days)
-  }
-
-  prove reaches_a_limit(observation, archive.sets, archive.policy, dataset.deadline)
-  prove any set, _ in observation.sets { archive.sets[set].has_ended(archive.policy, day) }
 }

@@ -140,6 +140,7 @@ pub fn Observation.waive_repeat(edit self, set: Name, policy: Policy, today: Day
 
 pub fn Observation.has_data(self) -> Bool { @attempts.any(attempt => attempt.dataset is not none) }
 
+// One of its datasets had arrived by `day`.
 pub spec fn Observation.had_data(self, day: Int) -> Bool {
   any attempt in @attempts { has_come(attempt.dataset?.delivered, day) }
 }
@@ -152,6 +153,8 @@ pub spec fn Observation.is_settled(self, set: Name, policy: Policy, day: Int) ->
 // The day that `set` gave up any further attempts.
 pub spec fn Observation.waiver(self, set: Name) -> Day? { @sets.get(set) else none }
 
+// The wait ends with the set's waiver, the last day to ask for a repeat, or else the latest
+// attempt's outcome, and never before all the data that's here had arrived.
 spec fn are_settled(attempts: [Attempt], waiver: Day?, policy: Policy, day: Int) -> Bool {
   opaque
 
@@ -220,6 +223,7 @@ pub spec fn Observation.only_releases_moved(self, was: Observation, today: Int) 
     }
 }
 
+// Moving a release doesn't change what any set is waiting for.
 pub proof fn releases_settle_nothing(was: Observation, now: Observation, today: Int) {
   about now.only_releases_moved(was, today)
 

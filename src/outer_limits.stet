@@ -57,6 +57,7 @@ pub fn start_limits(edit sets: Sets, observation: Observation, policy: Policy, t
   deadline
 }
 
+// The set as it is once it has, or hasn't, got data today.
 pub spec fn with_limit(set: LinkedSet?, gets_data: Bool, today: Day) -> LinkedSet? {
   was = try set
   if gets_data and was.started is none { LinkedSet { ..was, started: today } } else { was }

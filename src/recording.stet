@@ -1,4 +1,6 @@
 // What each event has to do to an archive's facts, for the claims on `Archive.record`.
+part proofs/recording
+
 import ./archive { Archive }
 import ./days { Day, last_day }
 import ./history { Action, Event }
@@ -159,25 +161,4 @@ pub spec fn failure_of(archive: Archive, name: Name, attempt: Int) -> Failure? {
 
 spec fn repeat_waiver(archive: Archive, set: Name, name: Name) -> Day? {
   archive.observations.get(name)?.waiver(set)
-}
-
-pub proof fn effect_loses_no_repeat(was: Archive, now: Archive, action: Action) {
-  claim if identical(now.policy, was.policy)
-      and names_fit(was, action)
-      and has_effect(was, action, now.today)
-      and took_effect(was, now, action) {
-    loses_no_repeat(was, now, action)
-  }
-
-  if names_fit(was, action) and took_effect(was, now, action) {
-    prove every name, observation in was.observations {
-      every set, _ in observation.sets {
-        now.sets.has(set) and now.sets[set].observations.has(name)
-      }
-    }
-
-    prove every name, observation in was.observations {
-      every set, _ in observation.sets { now.observations.get(name)?.sets.has(set) == true }
-    }
-  }
 }

@@ -140,6 +140,8 @@ pub fn update(
   reschedule(sets, edit observations, affected, policy, today)
 }
 
+// Returns the day that the set is complete if nothing else happens, or none while it awaits an
+// attempt.
 pub fn completion(sets: Sets, observations: Observations, set: Name, policy: Policy) -> Int? {
   claim sets.has(set) and is_completion(result, set, sets[set], observations, policy)
 
@@ -153,6 +155,7 @@ pub fn completion(sets: Sets, observations: Observations, set: Name, policy: Pol
   day
 }
 
+// Moves the private datasets of the named observations to the day that their sets now give.
 pub fn reschedule(
   sets: Sets,
   edit observations: Observations,

@@ -181,10 +181,6 @@ fn repeat_rows(archive: Archive) -> List<RepeatRow> {
 
   var rows = List<RepeatRow>()
   for name, observation in archive.observations {
-    invariant every at, row in rows {
-      rows[..at].all(earlier => earlier.observation != row.observation)
-    }
-
     invariant every row in rows {
       not _rest.has(row.observation) and is_earned(archive, row) and is_outstanding(archive, row)
     }

@@ -6,6 +6,7 @@ pub proof fn due_releases_are_not_early(was: Archive, now: Archive) {
 
   claim publishes_nothing_early(was, now)
 
+  // A release that came before this call is judged by `was`, and one that the call made by `now`.
   all_due_are_fair(was)
   all_due_are_fair(now)
 }

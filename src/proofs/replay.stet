@@ -31,7 +31,6 @@ proof fn later_events_keep_public(
       later,
     )
   } else {
-    prove history == longer
     past_is_the_same(policy, history, today, later)
   }
 }

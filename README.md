@@ -76,22 +76,55 @@ A history of 200,000 observations in sets of 1,000 takes about 1.5 s and 180 MB.
 much as the size of its sets, so one set of 20,000 that's delivered in reverse order takes about 6 s.
 
 ## What's proved
-These hold for an `Archive` under any policy and any events.
-- Once a dataset is public, it stays public, and its release date never changes.
-- A dataset is public by the outer limit of every set that includes it, or on delivery if that's later.
+These hold under any policy and any events, for every call that returns. The numbers are those of the
+rules in [NOTES.md](NOTES.md), and `stet prove --list-claims` prints the claims themselves.
+
+**Releases**
+- Once a dataset is public, it stays public, and its release date never changes (1).
+- A dataset is public by the outer limit of every set that includes it, or on delivery if that's
+  later (2). A set's limit starts on the first day that the set has data, and no sooner.
+- A set is complete from the first day that it has nothing more to wait for. Its access ends at the
+  first of its period's end, its outer limit and its waiver.
+- No dataset is released early (5). A private one's release date is the first day on which one of its
+  sets has reached its outer limit, or on which access has ended for all of its sets under `latest`,
+  or for one under `earliest`. Neither an event nor the passing of time publishes it any sooner.
+- However it's shared, no dataset becomes public less than `exclusive_days` after its delivery, unless
+  one of its sets has waived its access or reached its outer limit.
+- `may_read` is true exactly for a dataset that's public or is in one of the team's sets (4).
+
+**Events and repeats,** for `Archive.record`
+- It refuses just the events that are backdated, are too near the year 9999, or name something
+  wrongly. A refused event changes nothing, and a declined one changes no set or observation (7).
+- It declines just a second delivery, failure report or waiver, a request or waiver of a repeat that
+  isn't owed to the set, and a request for one that's already open. Any other event records the fact
+  that it names, and no other delivery, failure, attempt, waiver or link.
 - An observation has at most one open repeat, and every repeat follows a failure whose cause
-  qualifies. The report lists no observation's repeat twice, and none for a cause that doesn't qualify.
-- An observation grants a repeat exactly when its latest attempt failed for a qualifying cause and a
-  set that hasn't waived it asks in time. A waiver cancels no attempt, and waives for no other set.
-- `may_read` is true exactly for a dataset that's public or is in one of the team's sets. Each dataset
-  in the report says "everyone" exactly from its release date, and until then names no other team.
-- An event that's refused changes nothing, and one that's declined changes no set or observation.
-- A set's access ends at the first of its period's end, its outer limit and its waiver, given the days
-  that it started and was completed.
+  qualifies (3).
+- If a set asks in time for a repeat that it has earned and hasn't waived, that repeat is then open,
+  unless the request is backdated or too near the year 9999. A repeat stays owed to a set until that
+  set waives it, the repeat is delivered or fails, or nobody has asked by the last day (6).
+
+**The report and `replay`**
+- The report lists just the repeats that are owed, each once, with its attempt, its cause, its last
+  day to ask and exactly the sets that it's owed to.
+- It lists every dataset once, with its dates. Each says "everyone" exactly from its release date, and
+  until then names all the teams whose sets include it, and no others.
+- It lists every set, with its team, the day that it was completed, and when and why its access ends.
+- `replay` returns that report for the day asked, of an `Archive` that has recorded each event up to
+  that day. It fails only at an event that's out of order, or that the `Archive` refuses.
+- What one replay reports as public, a replay for the same or a later day does too, with the same
+  release date. That needs the same policy, and a history that has only grown at its end, by events
+  dated no earlier than the first report's day.
 
 ## What's only tested
-Finding the day that a set is complete, and passing its date on to its datasets, are only tested. So
-it isn't proved that data is never released too early. Nor is it proved that each event reaches the
-right set and observation, or that the report leaves nothing out. All of these are compared with a
-separate day-by-day model on random histories. Reading the input and printing have example tests.
-Lookups by name and date arithmetic are checked at run time.
+- **That the rules mean what they should.** The claims define "nothing more to wait for" and "owed"
+  from NOTES.md, so they could share a misreading with the code. A separate model, which lives through
+  each day, is compared with the library on random histories, even at the ends of the calendar.
+- **All that's outside `replay`:** reading the policy and the history, choosing the day, printing
+  tables or JSON, and the exit codes. These have example tests.
+- **Some details of its answer:** the list of declined events, the reason that's given for a refused
+  or declined event, the order of repeats and datasets, that no team or set is named twice in one
+  list, and which reason is shown when two end a set's access on the same day.
+
+It isn't proved that a call never panics. Lookups by name and date arithmetic are checked at run time.
+Nothing checks that a run is given the same policy and earlier events as the run before it.

@@ -72,8 +72,10 @@ fn main() {
 }
 ```
 
-A history of 200,000 observations in sets of 1,000 takes about 1.5 s and 180 MB. An event can cost as
-much as the size of its sets, so one set of 20,000 that's delivered in reverse order takes about 6 s.
+A history of 200,000 observations in sets of 1,000 takes about 1 s and 180 MB. An event can cost as
+much as the size of its sets, plus a look at each set that shares one of their private observations.
+So one set of 20,000 that's delivered in reverse order takes about 4 s, and 20,000 sets that are
+completed one by one, while they all share five private observations, take about 20 s.
 
 ## What's proved
 These hold under any policy and any events, for every call that returns. The numbers are those of the

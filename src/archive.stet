@@ -238,7 +238,7 @@ fn Archive.link(edit self, link: Link) {
     @today,
   )
   proof other_sets_move_nothing(old @sets, @sets, @observations, @policy, @today)
-  schedule.reschedule(@sets, edit @observations, link.observations, @policy, @today)
+  schedule.reschedule(@sets, edit @observations, Set.of(link.observations), @policy, @today)
   proof growth_undoes_nothing(old @sets, old @observations, @sets, @observations, @policy)
   prove if has_data { had_data(link.observations, @observations, @today) }
 }
@@ -359,7 +359,7 @@ fn Archive.waive_access(edit self, waiver: AccessWaiver) -> Declined? {
   if @sets[set].waived is not none { return :already_waived }
   @sets[set].waived = @today
   proof other_sets_move_nothing(old @sets, @sets, @observations, @policy, @today)
-  schedule.reschedule(@sets, edit @observations, @sets[set].observations, @policy, @today)
+  schedule.reschedule(@sets, edit @observations, Set.of(@sets[set].observations), @policy, @today)
   none
 }
 

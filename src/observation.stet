@@ -140,6 +140,10 @@ pub fn Observation.waive_repeat(edit self, set: Name, policy: Policy, today: Day
 
 pub fn Observation.has_data(self) -> Bool { @attempts.any(attempt => attempt.dataset is not none) }
 
+pub fn Observation.has_private_data(self, today: Day) -> Bool {
+  @attempts.any(attempt => attempt.dataset is some(dataset) and not dataset.is_public(today))
+}
+
 // One of its datasets had arrived by `day`.
 pub spec fn Observation.had_data(self, day: Int) -> Bool {
   any attempt in @attempts { has_come(attempt.dataset?.delivered, day) }

@@ -115,7 +115,7 @@ pub fn update(
   claim only_completions_moved(old sets, sets)
   claim only_releases_moved(old observations, observations, today)
 
-  var affected: List<Name> = [changed]
+  var affected = Set.of([changed])
   observation = observations[changed]
   for set, _ in observation.sets {
     invariant only_completions_moved(old sets, sets)
@@ -156,10 +156,11 @@ pub fn completion(sets: Sets, observations: Observations, set: Name, policy: Pol
 }
 
 // Moves the private datasets of the named observations to the day that their sets now give.
+// Finding that day takes a look at each of the sets, so `names` is a Set, which has no name twice.
 pub fn reschedule(
   sets: Sets,
   edit observations: Observations,
-  names: [Name],
+  names: Set<Name>,
   policy: Policy,
   today: Day,
 ) {
@@ -171,15 +172,15 @@ pub fn reschedule(
   claim releases_only_due(old observations, observations, sets, policy, today)
   claim only_releases_moved(old observations, observations, today)
 
-  for at, name in names {
+  for name in names {
     invariant only_releases_moved(old observations, observations, today)
     invariant releases_only_due(old observations, observations, sets, policy, today)
     invariant every other, observation in observations {
-      names[at..].has(other) or is_scheduled(observation, sets, policy, today)
+      _rest.has(other) or is_scheduled(observation, sets, policy, today)
     }
 
     edit observation = observations[name]
-    if observation.has_data() {
+    if observation.has_private_data(today) {
       observation.reschedule(due_day(observation, sets, policy), today)
     }
   }

@@ -1,5 +1,6 @@
 #!/bin/sh
-# Adds this library to a new project, as its users would, and runs the example in README.md there.
+# Adds this library to a new project, as its users would. That project runs the example in
+# README.md, and then tests that it can give every kind of input and read every kind of answer.
 set -e
 
 library=$(cd "$(dirname "$0")/.." && pwd)
@@ -11,3 +12,66 @@ cp -R "$library/demo" .
 sed -n '/^```stet$/,/^```$/p' "$library/README.md" | grep -v '^```' > src/main.stet
 printed=$(stet run)
 [ "$printed" = "$(printf 'false\n2')" ] || { echo "the example printed: $printed"; exit 1; }
+
+cat > src/main.tests <<'END'
+import ops/embargo
+import time
+
+fn day(number: Int) -> time.Date { time.Date.from_day_number(number) }
+
+fn short_policy() -> embargo.Policy {
+  embargo.Policy {
+    exclusive_days: 10,
+    outer_limit_days: 30,
+    request_days: 5,
+    shared_release: embargo.Sharing.latest,
+    earns_repeat: Map.of_pairs([("guide_star", true)]),
+  }
+}
+
+fn history() -> List<embargo.Event> {
+  actions: List<embargo.Action> = [
+    :link(embargo.Link { set: "a", team: "red", observations: ["x"] }),
+    :link(embargo.Link { set: "b", team: "blue", observations: ["x"] }),
+    :delivery(embargo.Delivery { observation: "x" }),
+    :failure(embargo.FailureReport { observation: "x", cause: "guide_star" }),
+    :request_repeat(embargo.Repeat { set: "a", observation: "x" }),
+    :waive_repeat(embargo.Repeat { set: "b", observation: "x" }),
+    :waive_access(embargo.AccessWaiver { set: "b" }),
+    :waive_access(embargo.AccessWaiver { set: "b" }),
+  ]
+
+  actions.map(action => embargo.Event { date: day(1), action })
+}
+
+test "a replay gives release dates, repeats, readers and declined events" {
+  replayed: embargo.Replay = embargo.replay(short_policy(), history(), day(2))
+  sets: List<embargo.SetRow> = replayed.report.sets
+  repeats: List<embargo.RepeatRow> = replayed.report.repeats
+  datasets: List<embargo.DatasetRow> = replayed.report.datasets
+  declined: List<embargo.DeclinedEvent> = replayed.declined
+  expect sets[0].basis == embargo.Basis.outer_limit and sets[1].access_ends == day(1)
+  expect repeats.size == 1 and repeats[0].sets == ["a"]
+  expect datasets[0].release == day(31)
+  expect datasets[0].readers == embargo.Readers.teams(["red", "blue"])
+  expect declined.map(event => event.reason) == [embargo.Declined.already_waived]
+}
+
+test "a history that doesn't fit says where and why" {
+  expect embargo.replay(short_policy(), history()[2..], day(2)) fails embargo.BadEvent {
+    position: 0,
+    problem: :unknown_observation("x"),
+  }
+}
+
+test "an archive follows events as they come" {
+  var archive = embargo.Archive.new(short_policy())
+  for event in history() { _ = archive.record(event) }
+  expect archive.dataset("x", 1)?.release == 31 and not archive.may_read("green", "x", 1)
+  archive.advance(day(31))
+  expect archive.may_read("green", "x", 1)
+  expect archive.advance(day(30)) fails embargo.Problem.backdated(_)
+}
+END
+
+stet test

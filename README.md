@@ -49,15 +49,14 @@ stays the same, and events are only added, with dates no earlier than the last d
 [NOTES.md](NOTES.md) has the finer rules, and the questions that the spec left open.
 
 ## The library
-`replay(policy, events, today)` in src/replay.stet returns all that the command prints. To follow
-events as they come, keep an `Archive`, which refuses to go back in time. From a file in src/:
+Add it to a Stet project with `stet add PATH ops/embargo`, under any scope in place of `ops`.
+[embargo.stet](embargo.stet) lists what it offers. `replay(policy, events, today)` returns all that
+the command prints. To follow events as they come, keep an `Archive`, which refuses to go back in
+time. This example needs a copy of demo/ in your project:
 
 ```stet
+import ops/embargo { Archive, Event, Policy, Report }
 import time
-import ./archive { Archive }
-import ./history { Event }
-import ./policy { Policy }
-import ./report { Report }
 
 const policy_json: Str = embed "../demo/policy.json"
 const history_json: Str = embed "../demo/history.jsonl"

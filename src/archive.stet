@@ -28,8 +28,8 @@ import ./schedule {
 pub type Archive {
   pub readonly policy: Policy,
   pub readonly today: Day,
-  pub readonly sets: Map<Name, LinkedSet> = Map(),
-  pub readonly observations: Map<Name, Observation> = Map(),
+  internal readonly sets: Map<Name, LinkedSet> = Map(),
+  internal readonly observations: Map<Name, Observation> = Map(),
 }
   // Data that has become public never becomes private again.
   claim every method { @keeps_public(old self) }

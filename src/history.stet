@@ -32,7 +32,7 @@ Action is Json { tag = :member("type") }
 data Line is Json { date: time.Date, action: format.Flat<Action> }
 
 // An unknown field is refused, since a misspelled "attempt" would otherwise mean attempt 1.
-pub fn Event.parse(source: [u8]) -> Event {
+pub fn Event.parse(source: [u8]) -> Event fails json.Error {
   line = json.decode_strict<Line>(source)
   Event { date: line.date, action: line.action.value }
 }

@@ -1,12 +1,10 @@
 // embargo POLICY HISTORY [--today DATE] [--json]
 import cli
+import embargo { Event, Policy, Replay, replay }
 import io
 import json
 import system
 import time
-import ./history { Event }
-import ./policy { Policy }
-import ./replay { Replay, replay }
 import ./tables
 
 // Replays a history of observations, and reports release dates, repeats and readers.

@@ -22,6 +22,6 @@ pub data Policy {
 
 pub Policy is Json
 
-pub fn Policy.parse(source: [u8]) -> Policy { json.decode_strict<Policy>(source) }
+pub fn Policy.parse(source: [u8]) -> Policy fails json.Error { json.decode_strict<Policy>(source) }
 
 pub fn Policy.qualifies(self, cause: Str) -> Bool { @earns_repeat.get(cause) == true }

@@ -1,9 +1,7 @@
 // Writes a replay as tables, for people to read.
+import embargo { Action, DatasetRow, Readers, RepeatRow, Replay, SetRow }
 import time
 import unicode
-import ./history { Action }
-import ./replay { Replay }
-import ./report { DatasetRow, Readers, RepeatRow, SetRow }
 
 pub fn render(replay: Replay) -> Text {
   report = replay.report

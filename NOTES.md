@@ -8,14 +8,27 @@ SPEC.md is silent on these. Each has the answer that the program uses today.
    just by reporting a failure that made the set unfinished again.
 2. **When does the outer limit start?** On the first day that the set has any data. So a repeat
    that's delivered after the limit is public at once, even if the delay was the observatory's fault.
+   Linking old public data starts it too, so the set's own new data can get no period at all.
+   The limit could instead start with the set's first private data.
 3. **Who wins when teams share an observation?** The policy chooses the earliest or the latest of
    their dates. Under `earliest`, one team's waiver publishes the shared data, and so does the end of
    its period, even if the other's set is unfinished. Under `latest`, the outer limit of either set
-   still does.
+   still does, even if that set finished long ago and waived the repeat that's now delivered. The
+   other team then gets no period for it. A set's limit could instead ignore repeats that it waived.
 4. **What does a waiver give up?** There are two kinds: a set's exclusive access, and a set's right
    to further tries at one observation. Neither can be taken back.
 5. **Does a repeat that's never taken up delay release?** Yes. The set is unfinished until the team
    waives the repeat or its time to ask runs out, and the full period runs from then.
+6. **Should the command remember what it has published?** It doesn't, so rule 1 can break between
+   runs, with no warning. Say that data is reported public on 5 January, and a failure dated
+   30 December is then entered: the next run calls it private. So does a longer `exclusive_days`.
+   The command could instead read its last report, and refuse to contradict it.
+7. **Can the cause of a failure be corrected?** No, the first report stands. A team whose failure was
+   first given a cause that earns nothing has no way to get its repeat. A new kind of event could
+   correct it.
+8. **How large do sets get, and how widely is data shared?** The program assumes up to a few thousand
+   observations in a set, or sets that share private data. Past that, the time can grow with the
+   square of the number, as README.md shows. Avoiding that needs a new way to store release dates.
 
 ## Rules that must always hold
 1. Data that has become public never becomes private again.

@@ -10,7 +10,7 @@ read each dataset today.
 That prints [demo/report.txt](demo/report.txt). Add `--json` for JSON, in which a field with no value
 is left out. Without `--today`, the day is today in UTC, and a history of `-` is standard input.
 The exit code is 1 for a mistake in the policy or the history, 2 for a wrong command line or a file
-that can't be read, and 3 if output was lost.
+that can't be read, 3 if output was lost, and 141 if its pipe was closed.
 
 ## The policy
 [demo/policy.json](demo/policy.json) is an example. Every field is required.
@@ -81,7 +81,8 @@ These hold under any policy and any events, for every call that returns. The num
 rules in [NOTES.md](NOTES.md), and `stet prove --list-claims` prints the claims themselves.
 
 **Releases**
-- Once a dataset is public, it stays public, and its release date never changes (1).
+- Once an `Archive` has made a dataset public, it stays public, and its release date never changes
+  (1). Between runs of the command, that needs the same policy and no backdated event.
 - A dataset is public by the outer limit of every set that includes it, or on delivery if that's
   later (2). A set's limit starts on the first day that the set has data, and no sooner.
 - A set is complete from the first day that it has nothing more to wait for. Its access ends at the

@@ -240,6 +240,15 @@ fn Archive.link(edit self, link: Link) {
   proof other_sets_move_nothing(old @sets, @sets, @observations, @policy, @today)
   schedule.reschedule(@sets, edit @observations, Set.of(link.observations), @policy, @today)
   proof growth_undoes_nothing(old @sets, old @observations, @sets, @observations, @policy)
+  prove every name, observation in @observations {
+    not (old @observations).has(name)
+      or observation.attempts.size == (old @observations)[name].attempts.size
+  }
+
+  prove every name, observation in @observations {
+    (old @observations).has(name) or observation.attempts.size == 1
+  }
+
   prove if has_data { had_data(link.observations, @observations, @today) }
 }
 
@@ -360,6 +369,10 @@ fn Archive.waive_access(edit self, waiver: AccessWaiver) -> Declined? {
   @sets[set].waived = @today
   proof other_sets_move_nothing(old @sets, @sets, @observations, @policy, @today)
   schedule.reschedule(@sets, edit @observations, Set.of(@sets[set].observations), @policy, @today)
+  prove every name, observation in @observations {
+    observation.only_releases_moved((old @observations)[name], @today)
+  }
+
   none
 }
 

@@ -1,5 +1,5 @@
 // These tests run the real main on a simulated machine.
-import server/scenarios { CommandResult, run_command, start_command }
+import server/scenarios { CommandResult, run_command, start_command, write_file }
 
 const demo_policy: Str = embed "../demo/policy.json"
 const demo_history: Str = embed "../demo/history.jsonl"
@@ -168,5 +168,61 @@ test "a reader that goes away ends the tool with 141" with scenarios {
     process = start_command("policy history")
     process.close_output()
     expect process.wait_for_exit(1m) == 141
+  })
+}
+
+// On 2027-01-05, m31 has been public for three days, and crab is still blue's.
+const january_history: List<Text> = [
+  line("2026-01-01", "link", `"set":"spirals","team":"red","observations":["m31"]`),
+  line("2026-01-01", "link", `"set":"pulsars","team":"blue","observations":["crab"]`),
+  line("2026-01-02", "delivery", `"observation":"m31"`),
+  line("2026-06-01", "delivery", `"observation":"crab"`),
+]
+
+const january_report = `{"report":{"today":"2027-01-05","sets":[{"set":"spirals","team":"red",`
+  + `"completed":"2026-01-02","access_ends":"2027-01-02","basis":"period"},{"set":"pulsars",`
+  + `"team":"blue","completed":"2026-06-01","access_ends":"2027-06-01","basis":"period"}],`
+  + `"repeats":[],"datasets":[{"observation":"m31","attempt":1,"has_failed":false,`
+  + `"delivered":"2026-01-02","release":"2027-01-02","readers":"everyone"},{"observation":"crab",`
+  + `"attempt":1,"has_failed":false,"delivered":"2026-06-01","release":"2027-06-01",`
+  + `"readers":{"teams":["blue"]}}]},"declined":[]}`
+  + "\n"
+
+fn january_failure(date: Str, observation: Str) -> List<Text> {
+  fields = `"observation":"` + observation + `","cause":"guide_star"`
+  january_history + [line(date, "failure", fields)]
+}
+
+fn run_next_day(history: [Text], flags: Str = "", last: Str = january_report) -> CommandResult {
+  write_file("last", last)
+  run_command("policy - --today 2027-01-06 --last-report last {flags}", input: history.join("\n"))
+}
+
+fn refusal(datasets: [Str]) -> CommandResult {
+  complaint(
+    "the last report, of 2027-01-05, showed these as public, and this run wouldn't:\n"
+      + datasets.map(dataset => "  {dataset}\n").join("")
+      + "To go on, date a late event no earlier than 2027-01-05, or undo the change to the policy "
+      + "or the history."
+  )
+}
+
+test "a failure that's entered late can't make public data private" with scenarios {
+  with_tool(() => {
+    expect run_next_day(january_failure("2026-12-30", "m31"), each("", "--json"))
+      == refusal(["m31 attempt 1"])
+  })
+}
+
+test "a longer period can't make public data private" with scenarios {
+  with_tool(() => {
+    write_file("policy", demo_policy.replace("365", "400"))
+    expect run_next_day(january_history) == refusal(["m31 attempt 1"])
+  })
+}
+
+test "public data can't be dropped from the history" with scenarios {
+  with_tool(() => {
+    expect run_next_day(january_history[..2] + january_history[3..]) == refusal(["m31 attempt 1"])
   })
 }

@@ -1,5 +1,9 @@
 // These tests run the real main on a simulated machine.
+import embargo { Archive, Name, Sharing }
+import random
 import server/scenarios { CommandResult, run_command, start_command, write_file }
+import ./days { date_of }
+import ./helpers { delivery, failure, link, request_repeat, short_policy, waive_access }
 
 const demo_policy: Str = embed "../demo/policy.json"
 const demo_history: Str = embed "../demo/history.jsonl"
@@ -224,5 +228,78 @@ test "a longer period can't make public data private" with scenarios {
 test "public data can't be dropped from the history" with scenarios {
   with_tool(() => {
     expect run_next_day(january_history[..2] + january_history[3..]) == refusal(["m31 attempt 1"])
+  })
+}
+
+// Draws events for two sets that share y. Some of them won't fit the history.
+fn random_events(edit rng: random.Rng) -> List<Event> {
+  names: List<Name> = ["x", "y", "z"]
+  var events: List<Event> = [link(0, "a", "red", ["x", "y"]), link(0, "b", "blue", ["y", "z"])]
+  for day in 0..30 {
+    set: Name = if rng.below(2) == 0 { "a" } else { "b" }
+    observation = names[rng.below(3)]
+    events.push(match rng.below(20) {
+      0..=9 => delivery(day, observation, 1 + rng.below(2))
+      10..=13 => failure(day, observation, "guide_star")
+      14..=18 => request_repeat(day, set, observation)
+      else => waive_access(day, set)
+    })
+  }
+
+  events
+}
+
+// Writes a policy and most of the events, so that two calls give a changed policy, late entries,
+// lost lines and another day. Returns the arguments of a run on them.
+fn random_run(edit rng: random.Rng, events: [Event]) -> Text {
+  sharing = Sharing.all[rng.below(2)]
+  policy = Policy { ..short_policy(sharing), exclusive_days: 5 * rng.below(3) }
+  var archive = Archive.new(policy), history = ""
+  for event in events {
+    if rng.below(10) == 0 { continue }
+    _ = archive.record(event) catch _ { continue }
+    history.add(`{"date":"` + "{event.date}\",{json.encode(event.action)[1..]}\n")
+  }
+
+  write_file("policy", json.encode(policy))
+  write_file("history", history)
+  "policy history --today {date_of(15 + rng.below(25))}"
+}
+
+// Reads the JSON as a user would, without the library's types.
+fn public_in(printed: Str) -> List<Text> {
+  var public = List<Text>()
+  document = json.parse(printed)
+  for row in document.at("report").at("datasets").items() {
+    if row.at("readers").as_text() == "everyone" {
+      public.push("{row.at("observation").text()} attempt {row.at("attempt").int()}")
+    }
+  }
+
+  public
+}
+
+test "whatever has changed, a run keeps public all that the last report did, or is refused" (
+  seed: u32,
+  is_json: Bool,
+) with scenarios {
+  with_tool(() => {
+    var rng = random.new(seed)
+    events = random_events(edit rng)
+    last = run_command("{random_run(edit rng, events)} --json").stdout
+    write_file("last", last)
+
+    arguments = random_run(edit rng, events)
+    still_public = public_in(run_command("{arguments} --json").stdout)
+    lost = public_in(last).filter(dataset => not still_public.has(dataset))
+    flags = if is_json { "--json" } else { "" }
+    checked = run_command("{arguments} {flags} --last-report last")
+    if lost.is_empty() {
+      expect checked == CommandResult { stdout: run_command("{arguments} {flags}").stdout }
+    } else {
+      expect checked.exit_code == 1 and checked.stdout == ""
+      named = checked.stderr.lines().filter_map(one => one.strip_prefix("  "))
+      expect named.join("\n") == lost.join("\n")
+    }
   })
 }

@@ -58,6 +58,9 @@ pub type DatasetRow = report.DatasetRow
 pub type Readers = report.Readers
 pub type Basis = linked_set.Basis
 
+// What `Report.check_keeps_public` fails with. `Replay.parse` reads a report that was saved.
+pub type Withdrawal = report.Withdrawal
+
 // For following events as they come. A Dataset's dates are day numbers, as in `Date.day_number`.
 pub type Archive = archive.Archive
 pub type Dataset = dataset.Dataset

@@ -1,12 +1,13 @@
 // Compares the library with a slow model that schedules nothing. The model lives through each day,
 // and asks of each dataset whether anything still keeps it private. It calls none of the library.
+import json
 import random
 import ./archive { Archive }
 import ./days { date_of, first_day, last_day }
 import ./helpers { delivery, failure, link, request_repeat, waive_access, waive_repeat }
 import ./history { Action, Event }
 import ./policy { Name, Policy, Sharing }
-import ./replay { DeclinedEvent, replay }
+import ./replay { DeclinedEvent, Replay, replay }
 import ./report { DatasetRow, Readers, RepeatRow, Report }
 
 data ModelSet {
@@ -291,5 +292,6 @@ test "the library agrees with the model after every event and on every day" (
     replayed = replay(policy, history, report.today)
     expect replayed.report == report
     expect replayed.declined == declined.filter(event => event.date <= report.today)
+    expect Replay.parse(json.encode(replayed)) == replayed
   }
 }

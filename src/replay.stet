@@ -15,6 +15,10 @@ pub data DeclinedEvent { date: time.Date, action: Action, reason: Declined }
 
 pub Replay is Json
 
+// Reads what the command prints with `--json`. It's strict, so that another file can't pass for a
+// report with no public data.
+pub fn Replay.parse(source: [u8]) -> Replay fails json.Error { json.decode_strict<Replay>(source) }
+
 // `position` counts from 0.
 pub data BadEvent { position: Size, problem: Problem }
 

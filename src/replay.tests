@@ -1,7 +1,7 @@
 // The period is 10 days, the outer limit is 30, and a team has 5 days to ask for a repeat.
 import ./days { Day, date_of }
 import ./helpers { delivery, failure, link, request_repeat, short_policy, waive_repeat }
-import ./report { Readers, RepeatRow, SetRow }
+import ./report { DatasetRow, Readers, RepeatRow, SetRow, Withdrawal }
 
 fn report_on(day: Day, history: [Event]) -> Report {
   replay(short_policy(), history, date_of(day)).report
@@ -94,4 +94,17 @@ test "an event that doesn't fit is reported by its position" {
     position: 1,
     problem: :unknown_observation("y"),
   }
+}
+
+test "a report can't take back an attempt that the last one published, even if another is public" {
+  history = shared_failure() + [request_repeat(3, "a", "x"), delivery(40, "x", 2)]
+  (before, after) = (report_on(39, history), report_on(40, history))
+  after.check_keeps_public(before)
+  expect before.check_keeps_public(after) fails Withdrawal {
+    datasets: [DatasetRow { attempt: 2, .. }],
+  }
+}
+
+test "a saved replay reads back, whatever its names and dates" (replayed: Replay) {
+  expect Replay.parse(json.encode(replayed)) == replayed
 }

@@ -81,6 +81,55 @@ pub fn Report.of(archive: Archive) -> Report {
   }
 }
 
+// The rows of an earlier report whose datasets were public, and now are private or missing.
+pub data Withdrawal { datasets: List<DatasetRow> }
+
+// Checks that this report takes back nothing that `last` published. Nothing else is compared.
+pub fn Report.check_keeps_public(self, last: Report) fails Withdrawal {
+  claim succeeds == every row in last.datasets { not is_withdrawn(row, self) }
+  claim if fails withdrawal {
+    every row: DatasetRow {
+      withdrawal.datasets.has(row) == (last.datasets.has(row) and is_withdrawn(row, self))
+    }
+  }
+
+  public = public_datasets(@datasets)
+  datasets = last.datasets.filter(row => {
+    row.readers is :everyone and not public.has((row.observation, row.attempt))
+  })
+
+  if not datasets.is_empty() { fail Withdrawal { datasets } }
+}
+
+fn public_datasets(rows: [DatasetRow]) -> Set<(Name, Int)> {
+  claim every name: Name, attempt: Int {
+    result.has((name, attempt)) == shows_public(rows, name, attempt)
+  }
+
+  var public = Set<(Name, Int)>()
+  for at, row in rows {
+    invariant every name: Name, attempt: Int {
+      public.has((name, attempt)) == shows_public(rows[..at], name, attempt)
+    }
+
+    if row.readers is :everyone { public.add((row.observation, row.attempt)) }
+  }
+
+  public
+}
+
+// The earlier row shows a dataset as public, and the report doesn't.
+pub spec fn is_withdrawn(earlier: DatasetRow, report: Report) -> Bool {
+  earlier.readers is :everyone
+    and not shows_public(report.datasets, earlier.observation, earlier.attempt)
+}
+
+spec fn shows_public(rows: [DatasetRow], observation: Name, attempt: Int) -> Bool {
+  any row in rows {
+    row.observation == observation and row.attempt == attempt and row.readers is :everyone
+  }
+}
+
 spec fn is_earned(archive: Archive, row: RepeatRow) -> Bool {
   archive.observations.get(row.observation) is some(observation)
     and observation.attempts.get(row.attempt - 2) is some(attempt)

@@ -14,6 +14,7 @@ printed=$(stet run)
 [ "$printed" = "$(printf 'false\n2')" ] || { echo "the example printed: $printed"; exit 1; }
 
 cat > src/main.tests <<'END'
+import json
 import ops/embargo
 import time
 
@@ -62,6 +63,17 @@ test "a history that doesn't fit says where and why" {
     position: 0,
     problem: :unknown_observation("x"),
   }
+}
+
+test "a report can be checked against one that was saved" {
+  saved = json.encode(embargo.replay(short_policy(), history(), day(31)))
+  last = embargo.Replay.parse(saved).report
+  embargo.replay(short_policy(), history(), day(32)).report.check_keeps_public(last)
+
+  longer = embargo.Policy { ..short_policy(), outer_limit_days: 40 }
+  next = embargo.replay(longer, history(), day(32)).report
+  expect next.check_keeps_public(last) fails withdrawal
+    and withdrawal == embargo.Withdrawal { datasets: last.datasets }
 }
 
 test "an archive follows events as they come" {

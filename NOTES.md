@@ -19,19 +19,16 @@ SPEC.md is silent on these. Each has the answer that the program uses today.
    to further tries at one observation. Neither can be taken back.
 5. **Does a repeat that's never taken up delay release?** Yes. The set is unfinished until the team
    waives the repeat or its time to ask runs out, and the full period runs from then.
-6. **Should the command remember what it has published?** It doesn't, so rule 1 can break between
-   runs, with no warning. Say that data is reported public on 5 January, and a failure dated
-   30 December is then entered: the next run calls it private. So does a longer `exclusive_days`.
-   The command could instead read its last report, and refuse to contradict it.
-7. **Can the cause of a failure be corrected?** No, the first report stands. A team whose failure was
+6. **Can the cause of a failure be corrected?** No, the first report stands. A team whose failure was
    first given a cause that earns nothing has no way to get its repeat. A new kind of event could
    correct it.
-8. **How large do sets get, and how widely is data shared?** The program assumes up to a few thousand
+7. **How large do sets get, and how widely is data shared?** The program assumes up to a few thousand
    observations in a set, or sets that share private data. Past that, the time can grow with the
    square of the number, as README.md shows. Avoiding that needs a new way to store release dates.
 
 ## Rules that must always hold
-1. Data that has become public never becomes private again.
+1. Data that has become public never becomes private again. Given its last report, the command never
+   shows as private, or leaves out, a dataset that that report showed as public.
 2. An unfinished set never stays private beyond the policy's outer limit.
 3. Each failed observation earns at most one open repeat, and only when the cause qualifies.
 4. Until my data is public, only the teams whose sets include it can read it.
@@ -63,3 +60,6 @@ SPEC.md is silent on these. Each has the answer that the program uses today.
 - Of two deliveries or two failure reports for one attempt, the first stands.
 - A set that joins an observation with data starts its outer limit on the day that it's linked.
 - An event is refused if the outer limit or the time to ask, counted from it, would pass 9999-12-31.
+- A last report has to have the form that `--json` prints, with no unknown field. A dataset in it is
+  public if its readers are "everyone", and is matched by its observation and attempt.
+- A last report may be for a later day than the run. Data that was released in between refuses it.

@@ -9,8 +9,9 @@ read each dataset today.
 
 That prints [demo/report.txt](demo/report.txt). Add `--json` for JSON, in which a field with no value
 is left out. Without `--today`, the day is today in UTC, and a history of `-` is standard input.
-The exit code is 1 for a mistake in the policy or the history, 2 for a wrong command line or a file
-that can't be read, 3 if output was lost, and 141 if its pipe was closed.
+The exit code is 1 for a mistake in the policy, the history or the last report, or for a run that's
+refused. It's 2 for a wrong command line or a file that can't be read, 3 if output was lost, and 141
+if its pipe was closed.
 
 ## The policy
 [demo/policy.json](demo/policy.json) is an example. Every field is required.
@@ -43,16 +44,24 @@ request, is listed as declined. One that doesn't fit, such as an unknown name, s
 A release date is the first public day. One in the future holds if nothing else happens. A dataset's
 can differ from its set's `access ends`, if it's shared or was public before the set was reopened.
 
-**The command keeps no state.** Public data stays public from one run to the next only if the policy
-stays the same, and events are only added, with dates no earlier than the last day reported on.
-
 [NOTES.md](NOTES.md) has the finer rules, and the questions that the spec left open.
+
+## Keeping public data public
+The command writes no file, so a late entry or a change of policy could make a run call data private
+that an earlier run published. To prevent that, give it `--last-report FILE`, where FILE is what the
+earlier run printed with `--json`. **Without the option, nothing of this is checked.**
+
+If a dataset that's public in FILE would be private or missing, the run is refused. It exits with 1,
+prints no report, and names each such dataset on standard error. To go on, date the late event no
+earlier than FILE's day, or undo the change to the policy or the history. Nothing else is compared,
+and a run that's accepted prints just what it would without the option.
 
 ## The library
 Add it to a Stet project with `stet add PATH ops/embargo`, under any scope in place of `ops`.
 [embargo.stet](embargo.stet) lists what it offers. `replay(policy, events, today)` returns all that
-the command prints. To follow events as they come, keep an `Archive`, which refuses to go back in
-time. This example needs a copy of demo/ in your project:
+the command prints. `report.check_keeps_public(last)` is the check behind `--last-report`, and
+`Replay.parse` reads a saved report. To follow events as they come, keep an `Archive`, which refuses
+to go back in time. This example needs a copy of demo/ in your project:
 
 ```stet
 import ops/embargo { Archive, Event, Policy, Report }
@@ -83,6 +92,10 @@ rules in [NOTES.md](NOTES.md), and `stet prove --list-claims` prints the claims 
 **Releases**
 - Once an `Archive` has made a dataset public, it stays public, and its release date never changes
   (1). Between runs of the command, that needs the same policy and no backdated event.
+- `check_keeps_public` fails exactly when a dataset that's public in the last report is private or
+  missing in the new one, and lists just those. With `--last-report`, the report that the command
+  goes on to print keeps public all that's public in the one that it read (1). Reading the one and
+  printing the other are only tested.
 - A dataset is public by the outer limit of every set that includes it, or on delivery if that's
   later (2). A set's limit starts on the first day that the set has data, and no sooner.
 - A set is complete from the first day that it has nothing more to wait for. Its access ends at the
@@ -122,11 +135,12 @@ rules in [NOTES.md](NOTES.md), and `stet prove --list-claims` prints the claims 
 - **That the rules mean what they should.** The claims define "nothing more to wait for" and "owed"
   from NOTES.md, so they could share a misreading with the code. A separate model, which lives through
   each day, is compared with the library on random histories, even at the ends of the calendar.
-- **All that's outside `replay`:** reading the policy and the history, choosing the day, printing
-  tables or JSON, and the exit codes. These have example tests.
+- **The rest of the command:** reading the policy, the history and the last report, choosing the day,
+  printing tables, JSON or a refusal, and the exit codes. These have example tests. `--last-report` is
+  also tried on random pairs of runs, and random reports are written and read back.
 - **Some details of its answer:** the list of declined events, the reason that's given for a refused
   or declined event, the order of repeats and datasets, that no team or set is named twice in one
   list, and which reason is shown when two end a set's access on the same day.
 
 It isn't proved that a call never panics. Lookups by name and date arithmetic are checked at run time.
-Nothing checks that a run is given the same policy and earlier events as the run before it.
+Nothing checks that the last report is the latest one, or that nobody has edited it.

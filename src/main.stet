@@ -1,8 +1,9 @@
-// embargo POLICY HISTORY [--today DATE] [--json]
+// embargo POLICY HISTORY [--today DATE] [--json] [--last-report FILE]
 import cli
-import embargo { Event, Policy, Replay, replay }
+import embargo { DatasetRow, Event, Policy, Replay, Report, replay }
 import io
 import json
+import printf
 import system
 import time
 import ./tables
@@ -13,14 +14,21 @@ data Options {
   history: cli.FileOrDash,  // one JSON event on each line, or - for standard input
   today: time.Date?,        // the day to report on, if it isn't today in UTC
   json: Bool,               // print JSON in place of tables
+  last_report: cli.File?,   // an earlier run's JSON, whose public data has to stay public
 }
 
 Options is cli.Cli {
-  policy as "POLICY", history as "HISTORY", today as "--today DATE"
+  policy as "POLICY",
+  history as "HISTORY",
+  today as "--today DATE",
+  last_report as "--last-report FILE"
 }
 
-// The policy or the history could be read, but it's wrong.
+// A file could be read, but it's wrong.
 type BadInput { message: Text }
+
+// The report for `today` would take back datasets that were public in the one for `last_day`.
+type Refusal { today: time.Date, last_day: time.Date, datasets: List<DatasetRow> }
 
 // `lines` has each event's line number, since blank lines are skipped.
 data History { events: List<Event> = [], lines: List<Int> = [] }
@@ -43,14 +51,61 @@ fn read_history(file: cli.FileOrDash) -> History {
   history
 }
 
+fn read_report(file: cli.File) -> Report {
+  source = io.read(file.path())
+  saved = Replay.parse(source) catch e {
+    fail BadInput { message: "last report: it isn't what --json prints: {e}" }
+  }
+
+  saved.report
+}
+
 fn replay_files(options: Options) -> Replay {
+  // Given its last report, it returns no report that hides or leaves out what that one published.
+  claim if succeeds and options.last_report is not none {
+    any read_report(_) returned last {
+      every was in last.datasets {
+        was.readers is not :everyone or any now in result.report.datasets {
+          now.observation == was.observation
+            and now.attempt == was.attempt
+            and now.readers is :everyone
+        }
+      }
+    }
+  }
+
   source = io.read(options.policy.path())
   policy = Policy.parse(source) catch e { fail BadInput { message: "policy: {e}" } }
   history = read_history(options.history)
   today = options.today else time.date(Clock.now())
-  replay(policy, history.events, today) catch e {
+  replayed = replay(policy, history.events, today) catch e {
     fail BadInput { message: "line {history.lines[e.position]}: {e.problem}" }
   }
+
+  if options.last_report is some(file) {
+    last = read_report(file)
+    replayed.report.check_keeps_public(last) catch e {
+      fail Refusal { today, last_day: last.today, datasets: e.datasets }
+    }
+  }
+
+  replayed
+}
+
+// A log line would cut a long list short, so this is for `io.print_error`.
+fn Refusal.explain(self) -> Text {
+  var text = "the last report, of {@last_day}, showed these as public, and this run wouldn't:\n"
+  for row in @datasets {
+    text.add("  {printf.replace_control_chars(row.observation)} attempt {row.attempt}\n")
+  }
+
+  text.add("To go on, date a late event no earlier than {@last_day}, ")
+  text.add("or undo the change to the policy or the history.")
+  if @today < @last_day {
+    text.add("\nThis run is for an earlier day, {@today}, so check that too.")
+  }
+
+  text
 }
 
 fn main() -> u8 {
@@ -58,6 +113,10 @@ fn main() -> u8 {
   replayed = replay_files(options) catch e {
     return match e {
       BadInput(bad) => io.report(1, "embargo: {system.unquoted_line(bad.message)}")
+      Refusal(refusal) => {
+        io.print_error("embargo: {refusal.explain()}")
+        1
+      }
       io.Error(reason) => io.report(2, "embargo: {reason}")
     }
   }

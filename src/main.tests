@@ -231,6 +231,108 @@ test "public data can't be dropped from the history" with scenarios {
   })
 }
 
+test "a late failure is accepted once it's dated on the last report's day" with scenarios {
+  with_tool(() => {
+    expect run_next_day(january_failure("2027-01-05", "m31")) == CommandResult {
+      stdout: """
+        As of 2027-01-06
+
+        Sets
+        set      team  completed   access ends  by
+        spirals  red   unfinished  2028-01-02   outer limit
+        pulsars  blue  2026-06-01  2027-06-01   period
+
+        Outstanding repeats
+        observation  attempt  cause       status                 owed to
+        m31          2        guide_star  request by 2027-04-05  spirals
+
+        Datasets
+        observation  attempt  quality  delivered   release     readers
+        m31          1        failed   2026-01-02  2027-01-02  everyone
+        crab         1        good     2026-06-01  2027-06-01  only blue
+
+        Declined events: none
+
+        """,
+    }
+  })
+}
+
+test "a late entry that moves only private data is accepted" with scenarios {
+  expected = `{"report":{"today":"2027-01-06","sets":[{"set":"spirals","team":"red",`
+    + `"completed":"2026-01-02","access_ends":"2027-01-02","basis":"period"},{"set":"pulsars",`
+    + `"team":"blue","access_ends":"2028-03-30","basis":"period"}],"repeats":[{"observation":`
+    + `"crab","attempt":2,"cause":"guide_star","request_by":"2027-03-30","sets":["pulsars"]}],`
+    + `"datasets":[{"observation":"m31","attempt":1,"has_failed":false,"delivered":"2026-01-02",`
+    + `"release":"2027-01-02","readers":"everyone"},{"observation":"crab","attempt":1,`
+    + `"has_failed":true,"delivered":"2026-06-01","release":"2028-03-30",`
+    + `"readers":{"teams":["blue"]}}]},"declined":[]}`
+  with_tool(() => {
+    expect run_next_day(january_failure("2026-12-30", "crab"), "--json")
+      == CommandResult { stdout: expected + "\n" }
+  })
+}
+
+test "a public dataset's date may move, as long as it's still public" with scenarios {
+  with_tool(() => {
+    write_file("policy", demo_policy.replace("365", "369"))
+    expect run_next_day(january_history).stdout.contains("2026-01-02  2027-01-06  everyone\n")
+  })
+}
+
+test "a run for a day before a release is refused, and says so" with scenarios {
+  with_tool(() => {
+    write_file("last", january_report)
+    history = january_history.join("\n")
+    expect run_command("policy - --today 2027-01-02 --last-report last", input: history).exit_code
+      == 0
+    expect run_command("policy - --today 2027-01-01 --last-report last", input: history)
+      == CommandResult {
+        exit_code: 1,
+        stderr: refusal(["m31 attempt 1"]).stderr
+          + "This run is for an earlier day, 2027-01-01, so check that too.\n",
+      }
+  })
+}
+
+test "a refusal gives a long name whole, and a name can't add a line to it" with scenarios {
+  long = "NGC 224 ".repeat(200)
+  with_tool(() => {
+    expect run_next_day(january_history, last: january_report.replace("m31", long + `\nx`))
+      == refusal(["{long}\u{fffd}x attempt 1"])
+  })
+}
+
+test "a last report that isn't one exits with 1" with scenarios {
+  last: Text = each(
+    "",
+    "\n",
+    "\{}",
+    demo_policy,
+    demo_report,
+    january_report[..300],
+    january_report + january_report,
+    january_report.replace(`"datasets"`, `"data"`),
+    january_report.replace(`"everyone"`, `"all"`),
+    january_report.replace(`]},"declined"`, `],"datasets":[]},"declined"`),
+    `{"report":{"today":"2027-01-05","sets":[],"repeats":[],"datasets":null},"declined":[]}`,
+    `{"report":{"today":"2027-01-05","sets":[],"repeats":[]},"declined":[]}`,
+  )
+
+  with_tool(() => {
+    refused = run_next_day(january_history, last: last)
+    expect refused.exit_code == 1 and refused.stdout == ""
+    expect refused.stderr.starts_with("embargo: last report: it isn't what --json prints: ")
+  })
+}
+
+test "a last report that can't be read exits with 2" with scenarios {
+  with_tool(() => {
+    expect run_command("policy history --last-report absent")
+      == CommandResult { exit_code: 2, stderr: "embargo: \"absent\": no such file or folder\n" }
+  })
+}
+
 // Draws events for two sets that share y. Some of them won't fit the history.
 fn random_events(edit rng: random.Rng) -> List<Event> {
   names: List<Name> = ["x", "y", "z"]

@@ -56,6 +56,16 @@ prints no report, and names each such dataset on standard error. To go on, date 
 earlier than FILE's day, or undo the change to the policy or the history. Nothing else is compared,
 and a run that's accepted prints just what it would without the option.
 
+Make the first last.json with `--json` alone. Then run this each day, and publish from last.json:
+
+```sh
+tmp/main policy.json history.jsonl --json --last-report last.json > next.json &&
+  mv next.json last.json
+```
+
+A run that's refused or fails leaves last.json as it was. Don't send the output straight to
+last.json, since the shell would empty it before it's read.
+
 ## The library
 Add it to a Stet project with `stet add PATH ops/embargo`, under any scope in place of `ops`.
 [embargo.stet](embargo.stet) lists what it offers. `replay(policy, events, today)` returns all that

@@ -42,3 +42,16 @@ expect_lines 50 'unfinished  2027-01-01 *outer limit$'
 expect_lines 5000 'guide_star  open'
 expect_lines 165000 '2026-04-01  everyone$'
 expect_lines 50001 '2027-01-01  only t'
+
+# Its JSON serves as a last report, and a refusal names every dataset that would be taken back.
+"$PROGRAM" policy.json history.jsonl --today 2026-04-01 --json > last.json
+"$PROGRAM" policy.json history.jsonl --today 2026-04-01 --last-report last.json > checked
+cmp report checked
+
+sed 's/365/366/' policy.json > longer.json
+code=0
+"$PROGRAM" longer.json history.jsonl --today 2026-04-01 --last-report last.json \
+  > checked 2> report || code=$?
+[ "$code" = 1 ] && [ ! -s checked ] || { echo "expected a refusal, but got code $code"; exit 1; }
+expect_lines 165000 '^  o[0-9]* attempt [12]$'
+expect_lines 1 '^To go on, date a late event no earlier than 2026-04-01'

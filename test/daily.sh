@@ -1,0 +1,31 @@
+#!/bin/sh
+# Runs the daily routine in README.md with the built program, $PROGRAM. It goes by the real clock.
+set -e
+
+project=$(cd "$(dirname "$0")/.." && pwd)
+sed -n '/^```sh$/,/^```$/p' "$project/README.md" | grep -v '^```' > routine.sh
+mkdir tmp
+ln -s "$PROGRAM" tmp/main
+cp "$project/demo/policy.json" .
+
+cat > history.jsonl <<'END'
+{"date":"2020-01-01","type":"link","set":"spirals","team":"red","observations":["m31"]}
+{"date":"2020-01-02","type":"delivery","observation":"m31"}
+END
+
+tmp/main policy.json history.jsonl --today 2021-01-05 --json > last.json
+cp last.json first.json
+
+# A refused run leaves the last good report.
+cp history.jsonl whole.jsonl
+head -n 1 whole.jsonl > history.jsonl
+if sh routine.sh 2> errors; then echo "the routine should have been refused"; exit 1; fi
+grep -q 'm31 attempt 1' errors
+cmp last.json first.json
+
+# Once the change is undone, the routine goes on from that report, and then from its own.
+cp whole.jsonl history.jsonl
+sh routine.sh
+if cmp -s last.json first.json; then echo "the routine should have saved its report"; exit 1; fi
+sh routine.sh
+grep -q '"readers":"everyone"' last.json

@@ -12,8 +12,8 @@ import ./history { AccessWaiver, Action, Delivery, Event, FailureReport, Link, R
 import ./linked_set { LinkedSet }
 import ./observation { Attempt, Declined, Failure, Observation }
 import ./outer_limits {
-  all_started_with_data, are_within_limits, deadlines_are_limits, had_data, reaches_a_limit,
-  start_limits,
+  all_started_with_data, are_within_limits, deadlines_are_limits, had_unreleased_data,
+  reaches_a_limit, start_limits,
 }
 import ./policy { Name, Policy }
 import ./recording {
@@ -56,6 +56,7 @@ pub type Archive {
     set.linked <= @today and if set.started is some(day) { set.linked <= day <= @today }
   }
 
+  // Data that was public before that day never starts it.
   claim all_started_with_data(@sets, @observations)
 
   // A dataset's deadline is no sooner than the outer limit of one of its sets.
@@ -249,7 +250,9 @@ fn Archive.link(edit self, link: Link) {
     (old @observations).has(name) or observation.attempts.size == 1
   }
 
-  prove if has_data { had_data(link.observations, @observations, @today) }
+  prove if has_data {
+    had_unreleased_data(link.observations, @observations, @today)
+  }
 }
 
 // Adds `set` to each of the named observations, and creates those that are new.
@@ -311,7 +314,10 @@ fn Archive.deliver(edit self, delivery: Delivery) -> Declined? {
   proof growth_undoes_nothing(started, old @observations, @sets, @observations, @policy)
   spec delivered = @observations[delivery.observation]
   prove delivered.attempts[at].dataset?.delivered == @today
-  prove every set, _ in delivered.sets { had_data(@sets[set].observations, @observations, @today) }
+  prove every set, _ in delivered.sets {
+    had_unreleased_data(@sets[set].observations, @observations, @today)
+  }
+
   prove reaches_a_limit(delivered, @sets, @policy, max(deadline, @today))
   none
 }

@@ -16,7 +16,7 @@ data ModelSet {
   observations: List<Name>,
   given_up: List<Name> = [],
   has_waived: Bool = false,
-  data_since: Int? = none,
+  limit_since: Int? = none,
   complete_since: Int? = none,
 }
 
@@ -41,6 +41,8 @@ fn Model.may_request(self, one: Try) -> Bool {
 
 fn Try.is_pending(self) -> Bool { @delivered is none and @failed is none }
 
+fn Try.is_private(self) -> Bool { @delivered is not none and @public_since is none }
+
 fn Model.is_waiting(self, set: ModelSet, observation: Name) -> Bool {
   latest = @latest(observation)
   not set.given_up.has(observation) and (latest.is_pending() or @may_request(latest))
@@ -54,7 +56,7 @@ fn Model.is_owed(self, set: ModelSet, observation: Name) -> Bool {
 }
 
 fn Model.is_past_limit(self, set: ModelSet) -> Bool {
-  set.data_since is some(day) and @today - day >= @policy.outer_limit_days
+  set.limit_since is some(day) and @today - day >= @policy.outer_limit_days
 }
 
 fn Model.is_exclusive(self, set: ModelSet) -> Bool {
@@ -66,15 +68,12 @@ fn Model.is_exclusive(self, set: ModelSet) -> Bool {
 fn Model.look(edit self) {
   for at in 0..@sets.size {
     set = copy @sets[at]
-    has_data =
-      @tries.any(one => set.observations.has(one.observation) and one.delivered is not none)
     is_complete = not set.observations.any(name => @is_waiting(set, name))
-    if has_data { @sets[at].data_since = set.data_since else @today }
     @sets[at].complete_since = if is_complete { set.complete_since else @today } else { none }
   }
 
   for at in 0..@tries.size {
-    if @tries[at].delivered is none or @tries[at].public_since is not none { continue }
+    if not @tries[at].is_private() { continue }
     owners = @sets.filter(set => set.observations.has(@tries[at].observation))
     holders = owners.count(set => @is_exclusive(set))
     needed = if @policy.shared_release is :earliest { owners.size } else { 1 }
@@ -102,7 +101,15 @@ fn Model.apply(edit self, action: Action) -> Bool? {
   match action {
     :link(new) => {
       if @set_at(new.set) is not none { return none }
-      @sets.push(ModelSet { name: new.set, team: new.team, observations: new.observations })
+      joins_private_data =
+        @tries.any(one => new.observations.has(one.observation) and one.is_private())
+      @sets.push(ModelSet {
+        name: new.set,
+        team: new.team,
+        observations: new.observations,
+        limit_since: if joins_private_data { @today } else { none },
+      })
+
       for observation in new.observations {
         if @try_at(observation, 1) is none { @tries.push(Try { observation, number: 1 }) }
       }
@@ -112,7 +119,9 @@ fn Model.apply(edit self, action: Action) -> Bool? {
       if @tries[at].delivered is not none { return false }
       @tries[at].delivered = @today
       for edit set in @sets {
-        if set.observations.has(sent.observation) { set.complete_since = none }
+        if not set.observations.has(sent.observation) { continue }
+        set.complete_since = none
+        set.limit_since = set.limit_since else @today
       }
     }
     :failure(report) => {
@@ -192,7 +201,7 @@ fn expect_same(archive: Archive, model: Model) {
   for at, set in model.sets {
     row = report.sets[at]
     expect row.completed == set.complete_since.map(day => date_of(day))
-    expect (row.access_ends is none) == (set.data_since is none)
+    expect (row.access_ends is none) == (set.limit_since is none)
     if row.access_ends is some(end) { expect (report.today < end) == model.is_exclusive(set) }
     expect row.team == set.team
   }

@@ -144,9 +144,11 @@ pub fn Observation.has_private_data(self, today: Day) -> Bool {
   @attempts.any(attempt => attempt.dataset is some(dataset) and not dataset.is_public(today))
 }
 
-// One of its datasets had arrived by `day`.
-pub spec fn Observation.had_data(self, day: Int) -> Bool {
-  any attempt in @attempts { has_come(attempt.dataset?.delivered, day) }
+// One of its datasets had arrived by `day`, and wasn't public before that day.
+pub spec fn Observation.had_unreleased_data(self, day: Int) -> Bool {
+  any attempt in @attempts {
+    attempt.dataset is some(dataset) and dataset.delivered <= day <= dataset.release
+  }
 }
 
 // If nothing else happens, `set` has nothing more to wait for here on `day`.

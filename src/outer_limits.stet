@@ -65,14 +65,16 @@ pub spec fn with_limit(set: LinkedSet?, gets_data: Bool, today: Day) -> LinkedSe
 
 pub spec fn all_started_with_data(sets: Sets, observations: Observations) -> Bool {
   every _, set in sets {
-    if set.started is some(day) { had_data(set.observations, observations, day) }
+    if set.started is some(day) { had_unreleased_data(set.observations, observations, day) }
   }
 }
 
-pub spec fn had_data(names: [Name], observations: Observations, day: Int) -> Bool {
+pub spec fn had_unreleased_data(names: [Name], observations: Observations, day: Int) -> Bool {
   opaque
 
-  any name in names { observations.has(name) and observations[name].had_data(day) }
+  any name in names {
+    observations.has(name) and observations[name].had_unreleased_data(day)
+  }
 }
 
 pub spec fn deadlines_are_limits(sets: Sets, observations: Observations, policy: Policy) -> Bool {

@@ -49,6 +49,7 @@ pub spec fn took_effect(was: Archive, now: Archive, action: Action) -> Bool {
   has_the_sets(was, now, action)
     and has_the_attempts(was, now, action)
     and has_the_waivers(was, now, action)
+    and has_the_limits(was, now, action)
 }
 
 spec fn has_the_sets(was: Archive, now: Archive, action: Action) -> Bool {
@@ -103,6 +104,28 @@ spec fn has_the_waivers(was: Archive, now: Archive, action: Action) -> Bool {
         repeat_waiver(now, set, name)
           == if waives { now.today } else { repeat_waiver(was, set, name) }
       }
+  }
+}
+
+// A set's outer limit starts once: when it links private data, or else with its next delivery.
+spec fn has_the_limits(was: Archive, now: Archive, action: Action) -> Bool {
+  every name, set in now.sets {
+    gets_data = match action {
+      :link(link) => link.set == name
+        and any member in link.observations { is_private(was, member, now.today) }
+      :delivery(sent) => set.observations.has(sent.observation)
+      :failure(_) | :request_repeat(_) | :waive_repeat(_) | :waive_access(_) => false
+    }
+
+    before = was.sets.get(name)?.started
+    set.started == if before is none and gets_data { now.today } else { before }
+  }
+}
+
+// One of the observation's datasets is to be released after `day`.
+spec fn is_private(archive: Archive, name: Name, day: Day) -> Bool {
+  archive.observations.get(name) is some(observation) and any attempt in observation.attempts {
+    attempt.dataset is some(dataset) and dataset.release > day
   }
 }
 

@@ -57,7 +57,7 @@ proof fn growth_undoes_nothing(
   require has_grown(old_sets, was, sets, now)
 
   claim every names: List<Name>, day: Int {
-    if had_data(names, was, day) { had_data(names, now, day) }
+    if had_unreleased_data(names, was, day) { had_unreleased_data(names, now, day) }
   }
 
   claim every name, observation in was {

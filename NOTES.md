@@ -6,10 +6,8 @@ SPEC.md is silent on these. Each has the answer that the program uses today.
 1. **Does the outer limit also bind a finished set?** Yes. A set that finishes late gets only what's
    left of the limit. Otherwise a team with a finished set could publish its own data on the spot,
    just by reporting a failure that made the set unfinished again.
-2. **When does the outer limit start?** On the first day that the set has any data. So a repeat
-   that's delivered after the limit is public at once, even if the delay was the observatory's fault.
-   Linking old public data starts it too, so the set's own new data can get no period at all.
-   The limit could instead start with the set's first private data.
+2. **Does the outer limit bind a late repeat?** Yes. A repeat that's delivered after the limit is
+   public at once, even if the delay was the observatory's fault.
 3. **Who wins when teams share an observation?** The policy chooses the earliest or the latest of
    their dates. Under `earliest`, one team's waiver publishes the shared data, and so does the end of
    its period, even if the other's set is unfinished. Under `latest`, the outer limit of either set
@@ -29,7 +27,8 @@ SPEC.md is silent on these. Each has the answer that the program uses today.
 ## Rules that must always hold
 1. Data that has become public never becomes private again. Given its last report, the command never
    shows as private, or leaves out, a dataset that that report showed as public.
-2. An unfinished set never stays private beyond the policy's outer limit.
+2. No set's data stays private beyond its outer limit, whether or not the set is finished, and a set
+   with private data always has one running.
 3. Each failed observation earns at most one open repeat, and only when the cause qualifies.
 4. Until my data is public, only the teams whose sets include it can read it.
 5. My set's access lasts until `exclusive_days` after the set is complete, unless my waiver or its
@@ -45,6 +44,7 @@ SPEC.md is silent on these. Each has the answer that the program uses today.
      of its sets has waived its access or reached its outer limit.
 6. If I ask in time for a repeat that I've earned, I get it, and no other team can waive it for me.
 7. An event that's refused or declined changes no release date and no repeat.
+8. Data that was public before I linked it uses up none of my outer limit.
 
 ## Other rules
 - A set is complete once each of its observations has good data, has failed for a cause that earns
@@ -58,7 +58,9 @@ SPEC.md is silent on these. Each has the answer that the program uses today.
 - A set can waive a repeat only while one is open or can be requested. It can still read the data if
   the repeat is made anyway, and a set that joins later is owed a repeat that's still open.
 - Of two deliveries or two failure reports for one attempt, the first stands.
-- A set that joins an observation with data starts its outer limit on the day that it's linked.
+- Data is public for a link from its release day on, including data that an earlier event on the same
+  day released.
+- A delivery starts a set's outer limit even if that data is public at once. A declined one doesn't.
 - An event is refused if the outer limit or the time to ask, counted from it, would pass 9999-12-31.
 - A last report has to have the form that `--json` prints, with no unknown field. A dataset in it is
   public if its readers are "everyone", and is matched by its observation and attempt.

@@ -19,10 +19,15 @@ if its pipe was closed.
 | Field | Meaning |
 |-|-|
 | `exclusive_days` | A set's data is public this many days after the set is complete. |
-| `outer_limit_days` | Complete or not, it's public this many days after the set first has data. |
+| `outer_limit_days` | Complete or not, it's public this many days after the set's outer limit starts. |
 | `request_days` | A repeat can be requested up to and including this many days after a failure. |
 | `shared_release` | Whether data in several sets follows the `earliest` or the `latest` of their dates. Each set's outer limit applies either way. |
 | `earns_repeat` | Every cause of failure, and whether it qualifies for a repeat. |
+
+A set's outer limit starts on the day that it's linked, if any of its data is private just before the
+link. Otherwise it starts with the next delivery to any of its observations, so data that's already
+public uses up none of it. Until then the set has no end of access: the table says "not started", and
+JSON leaves out `access_ends` and `basis`.
 
 ## The history
 Each line is a JSON event with a `date` and a `type`, as in [demo/history.jsonl](demo/history.jsonl).
@@ -107,7 +112,9 @@ rules in [NOTES.md](NOTES.md), and `stet prove --list-claims` prints the claims 
   goes on to print keeps public all that's public in the one that it read (1). Reading the one and
   printing the other are only tested.
 - A dataset is public by the outer limit of every set that includes it, or on delivery if that's
-  later (2). A set's limit starts on the first day that the set has data, and no sooner.
+  later. A set with private data always has its limit running (2).
+- A set's limit starts just when it links private data, or else with its next delivery, and never
+  moves. Data that was public before the link doesn't start it (8).
 - A set is complete from the first day that it has nothing more to wait for. Its access ends at the
   first of its period's end, its outer limit and its waiver.
 - No dataset is released early (5). A private one's release date is the first day on which one of its

@@ -17,8 +17,9 @@ import ./outer_limits {
 }
 import ./policy { Name, Policy }
 import ./recording {
-  effect_loses_no_repeat, fits, has_effect, has_open_repeat, is_in_calendar, is_owed,
-  loses_no_repeat, names_fit, took_effect,
+  effect_loses_no_repeat, fits, has_effect, has_open_repeat, has_the_attempts, has_the_limits,
+  has_the_sets, has_the_waivers, is_in_calendar, is_owed, is_private, loses_no_repeat, names_fit,
+  took_effect,
 }
 import ./schedule {
   Observations, Sets, are_joined, is_completion, is_scheduled, other_sets_move_nothing,
@@ -37,7 +38,8 @@ pub type Archive {
   // An observation is repeated only for a cause that qualifies.
   claim every _, observation in @observations { observation.has_only_earned_repeats(@policy) }
 
-  // No set, finished or not, has data that's private beyond the set's outer limit.
+  // No set, finished or not, has data that's private beyond the set's outer limit, and a set with
+  // private data always has one running.
   claim are_within_limits(@sets, @observations, @policy)
 
   // A set is complete from the first day that it has nothing more to wait for, and no sooner.
@@ -215,20 +217,30 @@ fn Archive.check_attempt(self, name: Name, attempt: Int) fails Problem {
 fn Archive.link(edit self, link: Link) {
   require not @sets.has(link.set)
 
-  claim took_effect(old self, self, :link(link))
+  // These are the parts of `took_effect`, which is slow to prove here as a whole.
+  claim has_the_sets(old self, self, :link(link))
+  claim has_the_attempts(old self, self, :link(link))
+  claim has_the_waivers(old self, self, :link(link))
+  claim has_the_limits(old self, self, :link(link))
 
-  // A set that joins data that's already here has data from today, and not from its delivery.
-  has_data = link.observations.any(name => @observations.get(name)?.has_data() == true)
+  // Joining private data starts the limit today, and not from its delivery. Public data doesn't.
+  has_private_data =
+    link.observations.any(name => @observations.get(name)?.has_private_data(@today) == true)
+  prove has_private_data == any name in link.observations { is_private(self, name, @today) }
   @sets[link.set] = LinkedSet {
     team: link.team,
     observations: link.observations,
     linked: @today,
-    started: if has_data { @today } else { none },
+    started: if has_private_data { @today } else { none },
   }
 
   join_all(edit @observations, link.observations, link.set)
   prove are_joined(@sets, @observations)
   @sets[link.set].completion = schedule.completion(@sets, @observations, link.set, @policy)
+  prove every name, set in @sets {
+    is_completion(set.completion, name, set, @observations, @policy)
+  }
+
   proof new_set_keeps_limits(
     old @sets,
     old @observations,
@@ -240,7 +252,7 @@ fn Archive.link(edit self, link: Link) {
   )
   proof other_sets_move_nothing(old @sets, @sets, @observations, @policy, @today)
   schedule.reschedule(@sets, edit @observations, Set.of(link.observations), @policy, @today)
-  proof growth_undoes_nothing(old @sets, old @observations, @sets, @observations, @policy)
+  proof growth_undoes_nothing(old @sets, old @observations, @sets, @observations, @policy, @today)
   prove every name, observation in @observations {
     not (old @observations).has(name)
       or observation.attempts.size == (old @observations)[name].attempts.size
@@ -250,7 +262,7 @@ fn Archive.link(edit self, link: Link) {
     (old @observations).has(name) or observation.attempts.size == 1
   }
 
-  prove if has_data {
+  prove if has_private_data {
     had_unreleased_data(link.observations, @observations, @today)
   }
 }
@@ -310,8 +322,8 @@ fn Archive.deliver(edit self, delivery: Delivery) -> Declined? {
   prove are_within_limits(@sets, @observations, @policy)
   proof other_sets_move_nothing(old @sets, @sets, @observations, @policy, @today)
   schedule.update(edit @sets, edit @observations, delivery.observation, @policy, @today)
-  proof growth_undoes_nothing(old @sets, old @observations, @sets, @observations, @policy)
-  proof growth_undoes_nothing(started, old @observations, @sets, @observations, @policy)
+  proof growth_undoes_nothing(old @sets, old @observations, @sets, @observations, @policy, @today)
+  proof growth_undoes_nothing(started, old @observations, @sets, @observations, @policy, @today)
   spec delivered = @observations[delivery.observation]
   prove delivered.attempts[at].dataset?.delivered == @today
   prove every set, _ in delivered.sets {
@@ -331,7 +343,7 @@ fn Archive.report_failure(edit self, report: FailureReport) -> Declined? {
   declined = @observations[report.observation].report_failure(report.attempt - 1, failure)
   if declined is none {
     schedule.update(edit @sets, edit @observations, report.observation, @policy, @today)
-    proof growth_undoes_nothing(old @sets, old @observations, @sets, @observations, @policy)
+    proof growth_undoes_nothing(old @sets, old @observations, @sets, @observations, @policy, @today)
   }
 
   declined
@@ -345,7 +357,7 @@ fn Archive.request_repeat(edit self, repeat: Repeat) -> Declined? {
   declined = @observations[repeat.observation].request_repeat(repeat.set, @policy, @today)
   if declined is none {
     schedule.update(edit @sets, edit @observations, repeat.observation, @policy, @today)
-    proof growth_undoes_nothing(old @sets, old @observations, @sets, @observations, @policy)
+    proof growth_undoes_nothing(old @sets, old @observations, @sets, @observations, @policy, @today)
   }
 
   declined
@@ -359,7 +371,7 @@ fn Archive.waive_repeat(edit self, repeat: Repeat) -> Declined? {
   declined = @observations[repeat.observation].waive_repeat(repeat.set, @policy, @today)
   if declined is none {
     schedule.update(edit @sets, edit @observations, repeat.observation, @policy, @today)
-    proof growth_undoes_nothing(old @sets, old @observations, @sets, @observations, @policy)
+    proof growth_undoes_nothing(old @sets, old @observations, @sets, @observations, @policy, @today)
   }
 
   declined

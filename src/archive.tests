@@ -93,7 +93,39 @@ test "a later set can't hold shared data past the first set's outer limit" {
 
 test "a set that joins public data leaves it public, and gets its own full limit" {
   archive = after([delivery(1, "x"), link(50, "b", "blue", ["x", "z", "w"]), delivery(51, "z")])
-  expect archive.release("x") == 31 and archive.release("z") == 80
+  expect archive.release("x") == 31 and archive.release("z") == 81
+}
+
+test "a set that joins private data starts its limit that day, even if the link publishes the data" {
+  events = [delivery(1, "x"), link(30, "b", "blue", ["x", "z", "w"]), delivery(35, "z")]
+  expect after(events).release("z") == 60
+
+  var archive = Archive.new(Policy { ..short_policy(:earliest), exclusive_days: 0 })
+  for event in [link(0, "a", "red", ["x", "y"]), delivery(1, "x"), link(2, "b", "blue", ["x"])] {
+    expect archive.record(event) is none
+  }
+
+  expect archive.release("x") == 2 and archive.sets["b"].started == 2
+}
+
+test "on one day, the order of a waiver and a link decides whether the limit starts" {
+  (waiver, joins) = (waive_access(5, "a"), link(5, "b", "blue", ["x", "z"]))
+  expect after([delivery(1, "x"), waiver, joins]).sets["b"].started is none
+  expect after([delivery(1, "x"), joins, waiver]).sets["b"].started == 5
+}
+
+test "after a link of public data, only a delivery starts the limit, even one that's public at once" {
+  var archive = after([
+    delivery(1, "x"),
+    link(50, "b", "blue", ["x", "z"]),
+    failure(51, "x", "guide_star"),
+    request_repeat(52, "b", "x"),
+  ])
+
+  expect archive.record(delivery(53, "x")) == :already_delivered
+  expect archive.sets["b"].started is none
+  expect archive.record(delivery(54, "x", 2)) is none
+  expect archive.sets["b"].started == 54 and archive.release("x", 2) == 54
 }
 
 test "an event that doesn't fit the history changes nothing" {

@@ -7,7 +7,8 @@ pub data LinkedSet {
   observations: List<Name>,
   linked: Day,
 
-  // The first day that the set had data, which starts its outer limit.
+  // The day that its outer limit started, when it linked private data or else with its next
+  // delivery.
   started: Day? = none,
 
   // This is none while an observation is awaited. It's in the future while the set is only waiting
@@ -44,7 +45,7 @@ pub spec fn LinkedSet.ends_by(self, basis: Basis, policy: Policy, end: Int) -> B
   }
 }
 
-// A set has no term until it has data.
+// A set has no term until its outer limit starts.
 pub fn LinkedSet.term(self, policy: Policy) -> Term? {
   claim (result is none) == (@started is none)
   claim if result is some(term) and @started is some(started) {

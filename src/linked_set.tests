@@ -5,7 +5,7 @@ fn term_of(started: Day?, completion: Int?, waived: Day? = none) -> Term? {
   set.term(short_policy())
 }
 
-test "a set without data has no term" { expect term_of(none, 5, waived: 3) is none }
+test "a set whose limit hasn't started has no term" { expect term_of(none, 5, waived: 3) is none }
 
 test "the period runs from the day that the set is complete" {
   expect term_of(2, 7) == Term { end: 17, basis: :period }

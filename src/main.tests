@@ -163,7 +163,7 @@ test "a wrong policy exits with 1, and a wrong command line with 2" with scenari
 test "a name can't add a row to a table" with scenarios {
   with_tool(() => {
     expect run_on([link_line.replace("red", `red\nb`)]).stdout
-      .contains("a    red\u{fffd}b  unfinished")
+      .contains("a    red\u{fffd}b  unfinished  not started\n")
   })
 }
 

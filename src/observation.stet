@@ -138,8 +138,6 @@ pub fn Observation.waive_repeat(edit self, set: Name, policy: Policy, today: Day
   none
 }
 
-pub fn Observation.has_data(self) -> Bool { @attempts.any(attempt => attempt.dataset is not none) }
-
 pub fn Observation.has_private_data(self, today: Day) -> Bool {
   @attempts.any(attempt => attempt.dataset is some(dataset) and not dataset.is_public(today))
 }

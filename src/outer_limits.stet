@@ -20,7 +20,8 @@ pub spec fn reaches_a_limit(
   }
 }
 
-// A set's first data starts its outer limit. Returns the earliest limit of the observation's sets.
+// A delivery starts the limit of each of the observation's sets that has none. Returns the
+// earliest.
 pub fn start_limits(edit sets: Sets, observation: Observation, policy: Policy, today: Day) -> Day {
   proved require not observation.sets.is_empty()
   proved require every _, set in sets { set.started is none or has_come(set.started, today) }
@@ -97,10 +98,12 @@ pub spec fn are_within_limits(sets: Sets, observations: Observations, policy: Po
   }
 }
 
-// The set's limit started no later than when it got this dataset, and the dataset is public by the
-// end of that limit, or as soon as it arrives.
+// Unless the dataset was public on the day that the set was linked, the set's limit started no
+// later than when it got this dataset, which is public by the end of that limit, or as soon as it
+// arrives.
 spec fn is_within_limit(dataset: Dataset, set: LinkedSet, policy: Policy) -> Bool {
-  set.started is some(started)
-    and started <= max(dataset.delivered, set.linked)
-    and dataset.deadline <= max(dataset.delivered, started + policy.outer_limit_days)
+  dataset.release <= set.linked
+    or (set.started is some(started)
+      and started <= max(dataset.delivered, set.linked)
+      and dataset.deadline <= max(dataset.delivered, started + policy.outer_limit_days))
 }

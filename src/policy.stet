@@ -12,7 +12,7 @@ pub type Sharing = earliest | latest
 
 pub data Policy {
   exclusive_days: Days,    // counted from the day that a set is complete
-  outer_limit_days: Days,  // counted from the day that a set first has data
+  outer_limit_days: Days,  // counted from the day that a set first has new or private data
   request_days: Days,      // to ask for a repeat, counted from the report of the failure
   shared_release: Sharing,
 

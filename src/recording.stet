@@ -52,7 +52,7 @@ pub spec fn took_effect(was: Archive, now: Archive, action: Action) -> Bool {
     and has_the_limits(was, now, action)
 }
 
-spec fn has_the_sets(was: Archive, now: Archive, action: Action) -> Bool {
+pub spec fn has_the_sets(was: Archive, now: Archive, action: Action) -> Bool {
   every name: Name {
     (before, after) = (was.sets.get(name), now.sets.get(name))
     if action is :link(link) and link.set == name {
@@ -68,7 +68,7 @@ spec fn has_the_sets(was: Archive, now: Archive, action: Action) -> Bool {
   }
 }
 
-spec fn has_the_attempts(was: Archive, now: Archive, action: Action) -> Bool {
+pub spec fn has_the_attempts(was: Archive, now: Archive, action: Action) -> Bool {
   every name: Name {
     expected_tries = match action {
       :link(link) if link.observations.has(name) => max(tries(was, name), 1)
@@ -94,7 +94,7 @@ spec fn has_the_attempts(was: Archive, now: Archive, action: Action) -> Bool {
   }
 }
 
-spec fn has_the_waivers(was: Archive, now: Archive, action: Action) -> Bool {
+pub spec fn has_the_waivers(was: Archive, now: Archive, action: Action) -> Bool {
   every set: Name {
     waives_access = action is :waive_access(waiver) and waiver.set == set
     now.sets.get(set)?.waived == (if waives_access { now.today } else { was.sets.get(set)?.waived })
@@ -108,7 +108,7 @@ spec fn has_the_waivers(was: Archive, now: Archive, action: Action) -> Bool {
 }
 
 // A set's outer limit starts once: when it links private data, or else with its next delivery.
-spec fn has_the_limits(was: Archive, now: Archive, action: Action) -> Bool {
+pub spec fn has_the_limits(was: Archive, now: Archive, action: Action) -> Bool {
   every name, set in now.sets {
     gets_data = match action {
       :link(link) => link.set == name
@@ -123,7 +123,9 @@ spec fn has_the_limits(was: Archive, now: Archive, action: Action) -> Bool {
 }
 
 // One of the observation's datasets is to be released after `day`.
-spec fn is_private(archive: Archive, name: Name, day: Day) -> Bool {
+pub spec fn is_private(archive: Archive, name: Name, day: Day) -> Bool {
+  opaque
+
   archive.observations.get(name) is some(observation) and any attempt in observation.attempts {
     attempt.dataset is some(dataset) and dataset.release > day
   }

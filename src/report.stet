@@ -20,7 +20,7 @@ pub data SetRow {
   set: Name,
   team: Name,
   completed: time.Date?,    // none while it's unfinished
-  access_ends: time.Date?,  // none until it has data
+  access_ends: time.Date?,  // none until its outer limit starts
   basis: Basis?,
 }
 

@@ -192,7 +192,7 @@ fn due_day(observation: Observation, sets: Sets, policy: Policy) -> Day {
   }
 
   ends = observation.sets.map((set, _) => {
-    (sets[set].term(policy) else panic("a set with data has a term")).end
+    (sets[set].term(policy) else panic("a set with private data has a term")).end
   })
 
   shared_end(ends, policy.shared_release)

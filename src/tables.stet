@@ -43,7 +43,7 @@ fn set_cells(row: SetRow) -> List<Text> {
     row.set,
     row.team,
     date_or(row.completed, "unfinished"),
-    date_or(row.access_ends, "no data yet"),
+    date_or(row.access_ends, "not started"),
     basis,
   ]
 }

@@ -3,7 +3,7 @@ part of archive
 
 import ../outer_limits
 
-// A set that joins existing data starts its limit today, which is late enough for all of that data.
+// A set that joins private data starts its limit today, which is late enough for all of that data.
 proof fn new_set_keeps_limits(
   old_sets: Sets,
   was: Observations,
@@ -20,7 +20,7 @@ proof fn new_set_keeps_limits(
   require every name in link.observations {
     if was.has(name) {
       every attempt in was[name].attempts {
-        if attempt.dataset is some(dataset) {
+        if attempt.dataset is some(dataset) and dataset.release > today {
           sets[link.set].started == today and dataset.deadline <= today + policy.outer_limit_days
         }
       }
@@ -30,8 +30,15 @@ proof fn new_set_keeps_limits(
   claim are_within_limits(sets, now, policy)
 }
 
-// No delivery is forgotten, no set leaves an observation, and no limit starts again.
-spec fn has_grown(old_sets: Sets, was: Observations, sets: Sets, now: Observations) -> Bool {
+// No delivery is forgotten, no release moves into the past, no set leaves an observation, and no
+// limit starts again.
+spec fn has_grown(
+  old_sets: Sets,
+  was: Observations,
+  sets: Sets,
+  now: Observations,
+  today: Day,
+) -> Bool {
   (every name, set in old_sets {
     sets.has(name) and (set.started is none or sets[name].started == set.started)
   })
@@ -41,7 +48,9 @@ spec fn has_grown(old_sets: Sets, was: Observations, sets: Sets, now: Observatio
         and now[name].attempts.size >= observation.attempts.size
         and every at, attempt in observation.attempts {
           if attempt.dataset is some(dataset) {
-            now[name].attempts[at].dataset?.delivered == dataset.delivered
+            now[name].attempts[at].dataset is some(kept)
+              and kept.delivered == dataset.delivered
+              and kept.release >= min(dataset.release, today)
           }
         }
     }
@@ -53,11 +62,14 @@ proof fn growth_undoes_nothing(
   sets: Sets,
   now: Observations,
   policy: Policy,
+  today: Day,
 ) {
-  require has_grown(old_sets, was, sets, now)
+  require has_grown(old_sets, was, sets, now, today)
 
   claim every names: List<Name>, day: Int {
-    if had_unreleased_data(names, was, day) { had_unreleased_data(names, now, day) }
+    if day <= today and had_unreleased_data(names, was, day) {
+      had_unreleased_data(names, now, day)
+    }
   }
 
   claim every name, observation in was {

@@ -1,29 +1,5 @@
 # Notes
 
-## Open questions for the owner
-SPEC.md is silent on these. Each has the answer that the program uses today.
-
-1. **Does the outer limit also bind a finished set?** Yes. A set that finishes late gets only what's
-   left of the limit. Otherwise a team with a finished set could publish its own data on the spot,
-   just by reporting a failure that made the set unfinished again.
-2. **Does the outer limit bind a late repeat?** Yes. A repeat that's delivered after the limit is
-   public at once, even if the delay was the observatory's fault.
-3. **Who wins when teams share an observation?** The policy chooses the earliest or the latest of
-   their dates. Under `earliest`, one team's waiver publishes the shared data, and so does the end of
-   its period, even if the other's set is unfinished. Under `latest`, the outer limit of either set
-   still does, even if that set finished long ago and waived the repeat that's now delivered. The
-   other team then gets no period for it. A set's limit could instead ignore repeats that it waived.
-4. **What does a waiver give up?** There are two kinds: a set's exclusive access, and a set's right
-   to further tries at one observation. Neither can be taken back.
-5. **Does a repeat that's never taken up delay release?** Yes. The set is unfinished until the team
-   waives the repeat or its time to ask runs out, and the full period runs from then.
-6. **Can the cause of a failure be corrected?** No, the first report stands. A team whose failure was
-   first given a cause that earns nothing has no way to get its repeat. A new kind of event could
-   correct it.
-7. **How large do sets get, and how widely is data shared?** The program assumes up to a few thousand
-   observations in a set, or sets that share private data. Past that, the time can grow with the
-   square of the number, as README.md shows. Avoiding that needs a new way to store release dates.
-
 ## Rules that must always hold
 1. Data that has become public never becomes private again. Given its last report, the command never
    shows as private, or leaves out, a dataset that that report showed as public.
@@ -47,6 +23,14 @@ SPEC.md is silent on these. Each has the answer that the program uses today.
 8. Data that was public before I linked it uses up none of my outer limit.
 
 ## Other rules
+- The outer limit binds a finished set too, so one that finishes late gets only what's left of it.
+  Otherwise a team could publish its data on the spot, by reporting a failure that reopened the set.
+- Under `earliest`, one team's waiver of access publishes shared data, even if another's set is
+  unfinished.
+- A waiver gives up either a set's exclusive access, or its right to further tries at one observation.
+  Neither can be taken back.
+- A repeat that's never asked for delays release. The full period runs from when the team waives it,
+  or its time to ask runs out.
 - A set is complete once each of its observations has good data, has failed for a cause that earns
   nothing, or has had its repeat waived by the set or left unrequested past the last day.
 - Any delivery restarts the period of each set that includes it, even late data from a failed attempt.
@@ -57,7 +41,8 @@ SPEC.md is silent on these. Each has the answer that the program uses today.
 - A repeat is still owed after the outer limit, and after a waiver of access.
 - A set can waive a repeat only while one is open or can be requested. It can still read the data if
   the repeat is made anyway, and a set that joins later is owed a repeat that's still open.
-- Of two deliveries or two failure reports for one attempt, the first stands.
+- Of two deliveries or two failure reports for one attempt, the first stands. So a cause can't be
+  corrected, even if the wrong one costs a team its repeat.
 - Data is public for a link from its release day on, including data that an earlier event on the same
   day released.
 - A delivery starts a set's outer limit even if that data is public at once. A declined one doesn't.
@@ -65,3 +50,5 @@ SPEC.md is silent on these. Each has the answer that the program uses today.
 - A last report has to have the form that `--json` prints, with no unknown field. A dataset in it is
   public if its readers are "everyone", and is matched by its observation and attempt.
 - A last report may be for a later day than the run. Data that was released in between refuses it.
+- The program is meant for up to a few thousand observations in a set, or sets that share private
+  data. Past that, its time can grow with the square of the number.

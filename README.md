@@ -29,6 +29,11 @@ link. Otherwise it starts with the next delivery to any of its observations, so 
 public uses up none of it. Until then the set has no end of access: the table says "not started", and
 JSON leaves out `access_ends` and `basis`.
 
+**The outer limit can leave a team with no exclusive period at all.** A set's limit binds every
+dataset that the set includes, even a repeat that it waived or that came late. So data that arrives
+after the limit is public at once, whoever caused the delay. If the observation is shared, that's so
+for the other teams too, even when the set whose limit has passed finished long ago.
+
 ## The history
 Each line is a JSON event with a `date` and a `type`, as in [demo/history.jsonl](demo/history.jsonl).
 Events have to be in date order, and those on one day take effect in the order of their lines. Those
@@ -49,7 +54,7 @@ request, is listed as declined. One that doesn't fit, such as an unknown name, s
 A release date is the first public day. One in the future holds if nothing else happens. A dataset's
 can differ from its set's `access ends`, if it's shared or was public before the set was reopened.
 
-[NOTES.md](NOTES.md) has the finer rules, and the questions that the spec left open.
+[NOTES.md](NOTES.md) has the finer rules.
 
 ## Keeping public data public
 The command writes no file, so a late entry or a change of policy could make a run call data private

@@ -91,6 +91,20 @@ test "a later set can't hold shared data past the first set's outer limit" {
   expect archive.release("x") == 31 and archive.release("z") == 36
 }
 
+test "a finished set's outer limit binds a shared repeat that it waived" {
+  archive = after([
+    delivery(1, "x"),
+    delivery(1, "y"),
+    link(50, "b", "blue", ["x"]),
+    failure(51, "x", "guide_star"),
+    waive_repeat(52, "a", "x"),
+    request_repeat(52, "b", "x"),
+    delivery(53, "x", 2),
+  ])
+
+  expect archive.release("x", 2) == 53
+}
+
 test "a set that joins public data leaves it public, and gets its own full limit" {
   archive = after([delivery(1, "x"), link(50, "b", "blue", ["x", "z", "w"]), delivery(51, "z")])
   expect archive.release("x") == 31 and archive.release("z") == 81

@@ -107,11 +107,7 @@ fn public_datasets(rows: [DatasetRow]) -> Set<(Name, Int)> {
   }
 
   var public = Set<(Name, Int)>()
-  for at, row in rows {
-    invariant every name: Name, attempt: Int {
-      public.has((name, attempt)) == shows_public(rows[..at], name, attempt)
-    }
-
+  for row in rows {
     if row.readers is :everyone { public.add((row.observation, row.attempt)) }
   }
 

@@ -1,5 +1,12 @@
 # Notes
 
+## Open question for the owner
+**What about data that an older version has already published, because a link of public data started
+the limit?** This version can work it out as still private, which breaks rule 1 if it was really
+handed out. Given the older version's report, the run is refused, and there's no edit to undo. A
+`waive_access` for the set keeps the data public, but gives up the set's other data too. If it was
+never handed out, start a new last report.
+
 ## Rules that must always hold
 1. Data that has become public never becomes private again. Given its last report, the command never
    shows as private, or leaves out, a dataset that that report showed as public.

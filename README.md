@@ -54,7 +54,7 @@ request, is listed as declined. One that doesn't fit, such as an unknown name, s
 A release date is the first public day. One in the future holds if nothing else happens. A dataset's
 can differ from its set's `access ends`, if it's shared or was public before the set was reopened.
 
-[NOTES.md](NOTES.md) has the finer rules.
+[NOTES.md](NOTES.md) has the finer rules, and an open question about reports from older versions.
 
 ## Keeping public data public
 The command writes no file, so a late entry or a change of policy could make a run call data private
@@ -103,7 +103,8 @@ fn main() {
 A history of 200,000 observations in sets of 1,000 takes about 1 s and 180 MB. An event can cost as
 much as the size of its sets, plus a look at each set that shares one of their private observations.
 So one set of 20,000 that's delivered in reverse order takes about 4 s, and 20,000 sets that are
-completed one by one, while they all share five private observations, take about 20 s.
+completed one by one, while they all share five private observations, take about 20 s. A last report
+can be of any size that fits in memory, and checking it adds little time.
 
 ## What's proved
 These hold under any policy and any events, for every call that returns. The numbers are those of the
@@ -120,8 +121,8 @@ rules in [NOTES.md](NOTES.md), and `stet prove --list-claims` prints the claims 
   later. A set with private data always has its limit running (2).
 - A set's limit starts just when it links private data, or else with its next delivery, and never
   moves. Data that was public before the link doesn't start it (8).
-- A set is complete from the first day that it has nothing more to wait for. Its access ends at the
-  first of its period's end, its outer limit and its waiver.
+- A set is complete from the first day that it has nothing more to wait for. Once its limit has
+  started, its access ends at the first of its period's end, its outer limit and its waiver.
 - No dataset is released early (5). A private one's release date is the first day on which one of its
   sets has reached its outer limit, or on which access has ended for all of its sets under `latest`,
   or for one under `earliest`. Neither an event nor the passing of time publishes it any sooner.

@@ -387,6 +387,9 @@ fn Archive.waive_access(edit self, waiver: AccessWaiver) -> Declined? {
   @sets[set].waived = @today
   proof other_sets_move_nothing(old @sets, @sets, @observations, @policy, @today)
   schedule.reschedule(@sets, edit @observations, Set.of(@sets[set].observations), @policy, @today)
+
+  // A release that comes forward to today still isn't before any limit's start.
+  proof growth_undoes_nothing(old @sets, old @observations, @sets, @observations, @policy, @today)
   prove every name, observation in @observations {
     observation.only_releases_moved((old @observations)[name], @today)
   }

@@ -1,39 +1,48 @@
 # Notes
 
-## Open question for the owner
-**What about data that an older version has already published, because a link of public data started
-the limit?** This version can work it out as still private, which breaks rule 1 if it was really
-handed out. Given the older version's report, the run is refused, and there's no edit to undo. A
-`waive_access` for the set keeps the data public, but gives up the set's other data too. If it was
-never handed out, start a new last report.
-
 ## Rules that must always hold
 1. Data that has become public never becomes private again. Given its last report, the command never
    shows as private, or leaves out, a dataset that that report showed as public.
 2. No set's data stays private beyond its outer limit, whether or not the set is finished, and a set
-   with private data always has one running.
+   with private data always has one running. No program or extension moves that limit.
 3. Each failed observation earns at most one open repeat, and only when the cause qualifies.
 4. Until my data is public, only the teams whose sets include it can read it.
-5. My set's access lasts until `exclusive_days` after the set is complete, unless my waiver or its
-   outer limit ends it sooner. Private data becomes public on the day below, and never before it.
+5. My set's period is its program's days, or else `exclusive_days`, plus its extensions. Its access
+   lasts for that period after the set is complete, unless my waiver or its outer limit ends it
+   sooner. A program of 0 days gives no access: it ends on the day of the link, finished or not.
+   Private data becomes public on the day below, and never before it.
    - Data that's only in my set is public when my set's access ends.
    - Under `latest`, shared data is public when all of its sets' access has ended, or when any one
-     of them reaches its outer limit.
+     of them reaches its outer limit. So another set's shorter period never publishes my data before
+     my own access ends.
    - Under `earliest`, shared data is public when any one of its sets' access ends. That can be
      before my period ends, or even begins.
    - Data that was public before my set was reopened or linked stays public, and gets no new period.
      An event on the release day is already too late to hold it back.
-   - However it's shared, a dataset is private for `exclusive_days` from its own delivery, unless one
-     of its sets has waived its access or reached its outer limit.
+   - From its own delivery, a dataset is private for the longest of its sets' periods under `latest`,
+     and the shortest under `earliest`. A set that has waived its access counts as 0 days, and any
+     of their outer limits can cut that short.
 6. If I ask in time for a repeat that I've earned, I get it, and no other team can waive it for me.
-7. An event that's refused or declined changes no release date and no repeat.
+7. An event that's refused or declined changes no release date and no repeat, and uses up none of a
+   set's `extension_days`.
 8. Data that was public before I linked it uses up none of my outer limit.
+9. When it's granted, an extension brings no release forward, and delays none by more than its days.
+   A set's extensions never add up to more than `extension_days`.
 
 ## Other rules
 - The outer limit binds a finished set too, so one that finishes late gets only what's left of it.
   Otherwise a team could publish its data on the spot, by reporting a failure that reopened the set.
 - Under `earliest`, one team's waiver of access publishes shared data, even if another's set is
-  unfinished.
+  unfinished. So does the link of a set whose program has 0 days.
+- A set whose program has 0 days can't be extended, since its access has always ended. Its first
+  waiver of access is accepted, and moves nothing.
+- A set whose outer limit hasn't started has no end of access, so it can be extended even if it was
+  complete long ago, unless it has waived its access.
+- An extension that's granted uses up its days even if it moves no release, as when the outer limit
+  or another set decides the day.
+- The policy applies to the whole history. So lowering `extension_days` can decline an extension that
+  an earlier run granted, and a program has to stay listed for as long as a link names it.
+- Like the policy's other spans, `extension_days` is at most 3,652,424, the length of the calendar.
 - A waiver gives up either a set's exclusive access, or its right to further tries at one observation.
   Neither can be taken back.
 - A repeat that's never asked for delays release. The full period runs from when the team waives it,
@@ -57,5 +66,9 @@ never handed out, start a new last report.
 - A last report has to have the form that `--json` prints, with no unknown field. A dataset in it is
   public if its readers are "everyone", and is matched by its observation and attempt.
 - A last report may be for a later day than the run. Data that was released in between refuses it.
+- Data that an older version published, because a link of public data started the limit, can now work
+  out as private. Given that version's report, the run is refused, and there are two ways out. A
+  `waive_access` for the set keeps the data public, but gives up the set's other data too. Or, if the
+  data was never handed out, start a new last report.
 - The program is meant for up to a few thousand observations in a set, or sets that share private
   data. Past that, its time can grow with the square of the number.

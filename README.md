@@ -54,7 +54,7 @@ request, is listed as declined. One that doesn't fit, such as an unknown name, s
 A release date is the first public day. One in the future holds if nothing else happens. A dataset's
 can differ from its set's `access ends`, if it's shared or was public before the set was reopened.
 
-[NOTES.md](NOTES.md) has the finer rules, and an open question about reports from older versions.
+[NOTES.md](NOTES.md) has the finer rules, and says what to do if an older version's report is refused.
 
 ## Keeping public data public
 The command writes no file, so a late entry or a change of policy could make a run call data private

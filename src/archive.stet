@@ -9,7 +9,7 @@ import ./dataset { Dataset }
 import ./days { Day, date_of, first_day, last_day }
 import ./exclusive_period { due_releases_are_not_early, publishes_nothing_early }
 import ./history { AccessWaiver, Action, Delivery, Event, FailureReport, Link, Repeat }
-import ./linked_set { LinkedSet }
+import ./linked_set { LinkedSet, Program }
 import ./observation { Attempt, Declined, Failure, Observation }
 import ./outer_limits {
   all_started_with_data, are_within_limits, deadlines_are_limits, had_unreleased_data,
@@ -18,8 +18,8 @@ import ./outer_limits {
 import ./policy { Name, Policy }
 import ./recording {
   effect_loses_no_repeat, fits, has_effect, has_open_repeat, has_the_attempts, has_the_limits,
-  has_the_sets, has_the_waivers, is_in_calendar, is_owed, is_private, loses_no_repeat, names_fit,
-  took_effect,
+  has_the_periods, has_the_sets, has_the_waivers, is_in_calendar, is_owed, is_private,
+  loses_no_repeat, names_fit, took_effect,
 }
 import ./schedule {
   Observations, Sets, are_joined, is_completion, is_scheduled, other_sets_move_nothing,
@@ -96,6 +96,7 @@ pub type Problem =
   | unknown_observation(observation: Name)
   | unknown_attempt(observation: Name, attempt: Int)
   | unknown_cause(cause: Name)
+  | unknown_program(program: Name)
   | not_in_set(observation: Name, set: Name)
 
 pub Problem is Shown {
@@ -109,6 +110,7 @@ pub Problem is Shown {
       :unknown_observation(name) => "no set includes observation {name}"
       :unknown_attempt(name, attempt) => "observation {name} has no approved attempt {attempt}"
       :unknown_cause(cause) => "the policy doesn't list the cause {cause}"
+      :unknown_program(program) => "the policy doesn't list the program {program}"
       :not_in_set(name, set) => "set {set} doesn't include observation {name}"
     }
   }
@@ -193,6 +195,10 @@ fn Archive.check(self, action: Action) fails Problem {
       for name in link.observations {
         if not seen.add(name) { fail :listed_twice(name) }
       }
+
+      if link.program is some(program) and not @policy.programs.has(program) {
+        fail :unknown_program(program)
+      }
     }
     :delivery(delivery) => @check_attempt(delivery.observation, delivery.attempt)
     :failure(report) => {
@@ -219,6 +225,7 @@ fn Archive.link(edit self, link: Link) {
 
   // These are the parts of `took_effect`, which is slow to prove here as a whole.
   claim has_the_sets(old self, self, :link(link))
+  claim has_the_periods(old self, self, :link(link))
   claim has_the_attempts(old self, self, :link(link))
   claim has_the_waivers(old self, self, :link(link))
   claim has_the_limits(old self, self, :link(link))
@@ -231,6 +238,7 @@ fn Archive.link(edit self, link: Link) {
     team: link.team,
     observations: link.observations,
     linked: @today,
+    program: link.program.map(name => Program { name, days: @policy.programs[name] }),
     started: if has_private_data { @today } else { none },
   }
 

@@ -150,6 +150,7 @@ test "an event that doesn't fit the history changes nothing" {
   expect archive.record(delivery(last_day - 29, "y")) fails :past_the_calendar
   expect archive.record(link(6, "a", "blue", ["z"])) fails :set_exists("a")
   expect archive.record(link(6, "b", "blue", ["z", "x", "z"])) fails :listed_twice("z")
+  expect archive.record(link(6, "b", "blue", ["z"], "smal")) fails :unknown_program("smal")
   expect archive.record(delivery(6, "z")) fails :unknown_observation("z")
   expect archive.record(delivery(6, "x", 2)) fails :unknown_attempt("x", 2)
   expect archive.record(failure(6, "x", "guidestar")) fails :unknown_cause("guidestar")
@@ -161,4 +162,28 @@ test "an event that doesn't fit the history changes nothing" {
 
 test "a release can fall on the calendar's last day" {
   expect after([delivery(last_day - 30, "x")]).release("x") == last_day
+}
+
+test "a program's period replaces the usual one, each time that it starts" {
+  small = [link(0, "b", "blue", ["z"], "small"), delivery(1, "z")]
+  expect after(small).release("z") == 5
+  repeated: List<Event> = [
+    failure(2, "z", "guide_star"),
+    request_repeat(2, "b", "z"),
+    delivery(9, "z", 2),
+  ]
+  expect after(small + repeated).release("z", each(1, 2)) == 13
+}
+
+test "the outer limit cuts a long program's period short" {
+  large = [link(0, "b", "blue", ["z", "w"], "large"), delivery(1, "z")]
+  expect after(large + [delivery(10, "w")]).release("z") == 30
+  expect after(large + [delivery(12, "w")]).release("z") == 31
+}
+
+test "shared data follows each set's own period" {
+  (program, earliest, latest): (Name, Day, Day) = each(("small", 6, 12), ("large", 12, 22))
+  events = [link(0, "b", "blue", ["x"], program), delivery(2, "x"), delivery(2, "y")]
+  expect after(events, :earliest).release("x") == earliest
+  expect after(events, :latest).release("x") == latest
 }

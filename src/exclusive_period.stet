@@ -21,7 +21,8 @@ pub spec fn may_publish(archive: Archive, observation: Observation, day: Int) ->
 }
 
 spec fn is_access_over(archive: Archive, set: Name, day: Int) -> Bool {
-  has_waived(archive, set, day) or is_complete(archive, set, day - archive.policy.exclusive_days)
+  linked = archive.sets.get(set) else return false
+  has_waived(archive, set, day) or is_complete(archive, set, day - linked.period(archive.policy))
 }
 
 spec fn is_past_limit(archive: Archive, set: Name, day: Int) -> Bool {
@@ -42,13 +43,22 @@ spec fn is_complete(archive: Archive, set: Name, day: Int) -> Bool {
     }
 }
 
-// The harm: whatever "complete" means and however the data is shared, it's private for a whole
-// period from its delivery, unless one of its sets has waived its access or reached its limit.
+// The harm: whatever "complete" means, data is private from its delivery for the whole period of
+// each of its sets, or under `earliest` of one of them, unless that set has waived its access or
+// one of them has reached its limit.
 spec fn had_its_period(archive: Archive, observation: Observation, dataset: Dataset) -> Bool {
-  dataset.release - dataset.delivered >= archive.policy.exclusive_days
-    or any set, _ in observation.sets {
-      has_waived(archive, set, dataset.release) or is_past_limit(archive, set, dataset.release)
-    }
+  has_limit_passed = any set, _ in observation.sets { is_past_limit(archive, set, dataset.release) }
+  has_limit_passed or match archive.policy.shared_release {
+    :earliest => any set, _ in observation.sets { is_satisfied(archive, set, dataset) }
+    :latest => every set, _ in observation.sets { is_satisfied(archive, set, dataset) }
+  }
+}
+
+// The set had the dataset to itself for its own period, or gave that up.
+spec fn is_satisfied(archive: Archive, set: Name, dataset: Dataset) -> Bool {
+  linked = archive.sets.get(set) else return false
+  dataset.release - dataset.delivered >= linked.period(archive.policy)
+    or has_waived(archive, set, dataset.release)
 }
 
 spec fn is_fair_release(archive: Archive, name: Name, dataset: Dataset) -> Bool {

@@ -10,11 +10,18 @@ pub fn short_policy(shared_release: Sharing = :latest) -> Policy {
     request_days: 5,
     shared_release,
     earns_repeat: Map.of_pairs([("guide_star", true), ("wrong_target", false)]),
+    programs: Map.of_pairs([("small", 4), ("large", 20)]),
   }
 }
 
-pub fn link(day: Day, set: Name, team: Name, observations: List<Name>) -> Event {
-  Event { date: date_of(day), action: :link(Link { set, team, observations }) }
+pub fn link(
+  day: Day,
+  set: Name,
+  team: Name,
+  observations: List<Name>,
+  program: Name? = none,
+) -> Event {
+  Event { date: date_of(day), action: :link(Link { set, team, observations, program }) }
 }
 
 pub fn delivery(day: Day, observation: Name, attempt: Int = 1) -> Event {

@@ -20,7 +20,7 @@ pub type AttemptNumber = Int where it >= 1
 pub type Names = List<Name> where not it.is_empty(), "can't be empty"
 
 // Declares a set. An observation that an earlier set named is shared with that set.
-pub data Link { set: Name, team: Name, observations: Names }
+pub data Link { set: Name, team: Name, observations: Names, program: Name? = none }
 
 pub data Delivery { observation: Name, attempt: AttemptNumber = 1 }
 pub data FailureReport { observation: Name, attempt: AttemptNumber = 1, cause: Name }

@@ -3,6 +3,8 @@ fn action_of(fields: Str) -> Action { Event.parse(`{"date":"2027-01-09",` + fiel
 test "each kind of event is read" {
   expect action_of(`"type":"link","set":"a","team":"red","observations":["x","y"]`)
     == :link(Link { set: "a", team: "red", observations: ["x", "y"] })
+  expect action_of(`"type":"link","set":"a","team":"red","observations":["x"],"program":"small"`)
+    == :link(Link { set: "a", team: "red", observations: ["x"], program: "small" })
   expect action_of(`"type":"delivery","observation":"x"`)
     == :delivery(Delivery { observation: "x", attempt: 1 })
   expect action_of(`"type":"failure","observation":"x","attempt":2,"cause":"guide_star"`)
@@ -20,6 +22,7 @@ test "a malformed event is refused" {
     `"type":"delivery","observation":"x","attempt":0`,
     `"type":"delivery","observation":""`,
     `"type":"link","set":"a","team":"red","observations":[]`,
+    `"type":"link","set":"a","team":"red","observations":["x"],"program":""`,
     `"type":"waive_access","set":"a","observation":"x"`,
     `"type":"failure","observation":"x"`,
     `"type":"eclipse"`,

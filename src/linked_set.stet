@@ -1,11 +1,15 @@
 // A team's set of linked observations, which share one period of exclusive access.
 import ./days { Day, has_come }
-import ./policy { Name, Policy, Sharing }
+import ./policy { Days, Name, Policy, Sharing }
+
+// One of the policy's programs, and the period that it gives.
+pub data Program { name: Name, days: Days }
 
 pub data LinkedSet {
   team: Name,
   observations: List<Name>,
   linked: Day,
+  program: Program? = none,
 
   // The day that its outer limit started, when it linked private data or else with its next
   // delivery.
@@ -29,17 +33,31 @@ pub fn LinkedSet.outer_limit(self, policy: Policy) -> Day? {
   (try @started) + policy.outer_limit_days
 }
 
+// The days that the set's access lasts once it's complete, if nothing ends it sooner.
+pub spec fn LinkedSet.period(self, policy: Policy) -> Int {
+  match @program {
+    some(program) => program.days
+    none => policy.exclusive_days
+  }
+}
+
+pub fn LinkedSet.period_days(self, policy: Policy) -> Int {
+  claim result == @period(policy)
+
+  @program?.days else policy.exclusive_days
+}
+
 // On `day` the set has reached its outer limit, waived its access or had its whole period.
 pub spec fn LinkedSet.has_ended(self, policy: Policy, day: Int) -> Bool {
   has_come(@started, day - policy.outer_limit_days)
     or has_come(@waived, day)
-    or has_come(@completion, day - policy.exclusive_days)
+    or has_come(@completion, day - @period(policy))
 }
 
 // `basis` ends the set's access on exactly this day.
 pub spec fn LinkedSet.ends_by(self, basis: Basis, policy: Policy, end: Int) -> Bool {
   match basis {
-    :period => @completion is some(day) and end == day + policy.exclusive_days
+    :period => @completion is some(day) and end == day + @period(policy)
     :outer_limit => @started is some(day) and end == day + policy.outer_limit_days
     :waiver => @waived is some(day) and end == day
   }
@@ -52,15 +70,16 @@ pub fn LinkedSet.term(self, policy: Policy) -> Term? {
     // Nothing takes the end past the outer limit, a waiver or the end of the period.
     term.end <= started + policy.outer_limit_days
       and (if @waived is some(day) { term.end <= day })
-      and (if @completion is some(day) { term.end <= day + policy.exclusive_days })
+      and (if @completion is some(day) { term.end <= day + @period(policy) })
   }
 
   // And nothing else ends it.
   claim if result is some(term) { @ends_by(term.basis, policy, term.end) }
 
   var term = Term { end: try @outer_limit(policy), basis: :outer_limit }
-  if @completion is some(day) and day + policy.exclusive_days <= term.end {
-    term = Term { end: day + policy.exclusive_days, basis: :period }
+  period = @period_days(policy)
+  if @completion is some(day) and day + period <= term.end {
+    term = Term { end: day + period, basis: :period }
   }
 
   if @waived is some(day) and day < term.end { term = Term { end: day, basis: :waiver } }

@@ -68,6 +68,11 @@ fn line(date: Str, kind: Str, fields: Str) -> Text {
 test "each event that doesn't fit is explained" with scenarios {
   (kind, fields, message): (Str, Str, Str) = each(
     ("link", `"set":"b","team":"red","observations":["y","y"]`, "observation y is listed twice"),
+    (
+      "link",
+      `"set":"b","team":"red","observations":["y"],"program":"smal"`,
+      "the policy doesn't list the program smal",
+    ),
     ("waive_access", `"set":"b"`, "there's no set b"),
     ("delivery", `"observation":"y"`, "no set includes observation y"),
     ("delivery", `"observation":"x","attempt":2`, "observation x has no approved attempt 2"),

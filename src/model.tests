@@ -14,6 +14,7 @@ data ModelSet {
   name: Name,
   team: Name,
   observations: List<Name>,
+  program: Name?,
   given_up: List<Name> = [],
   has_waived: Bool = false,
   limit_since: Int? = none,
@@ -59,8 +60,12 @@ fn Model.is_past_limit(self, set: ModelSet) -> Bool {
   set.limit_since is some(day) and @today - day >= @policy.outer_limit_days
 }
 
+fn Model.period(self, set: ModelSet) -> Int {
+  if set.program is some(name) { @policy.programs[name] } else { @policy.exclusive_days }
+}
+
 fn Model.is_exclusive(self, set: ModelSet) -> Bool {
-  is_over = set.complete_since is some(day) and @today - day >= @policy.exclusive_days
+  is_over = set.complete_since is some(day) and @today - day >= @period(set)
   not (is_over or set.has_waived or @is_past_limit(set))
 }
 
@@ -101,12 +106,14 @@ fn Model.apply(edit self, action: Action) -> Bool? {
   match action {
     :link(new) => {
       if @set_at(new.set) is not none { return none }
+      if new.program is some(name) and not @policy.programs.has(name) { return none }
       joins_private_data =
         @tries.any(one => new.observations.has(one.observation) and one.is_private())
       @sets.push(ModelSet {
         name: new.set,
         team: new.team,
         observations: new.observations,
+        program: new.program,
         limit_since: if joins_private_data { @today } else { none },
       })
 
@@ -225,11 +232,23 @@ fn random_event(edit rng: random.Rng, model: Model) -> Event {
   match rng.below(24) {
     0..=3 => {
       team = if rng.below(2) == 0 { "red" } else { "blue" }
+      programs: List<Name?> = [
+        none,
+        none,
+        none,
+        none,
+        "first",
+        "first",
+        "second",
+        "second",
+        "unlisted",
+      ]
       link(
         day,
         set,
         team,
         observation_names.filter(name => name == observation or rng.below(2) == 0),
+        programs[rng.below(programs.size)],
       )
     }
     4..=9 => delivery(day, observation, attempt)
@@ -258,15 +277,20 @@ test "the library agrees with the model after every event and on every day" (
   shared_release: Sharing,
   era: Era,
 ) {
+  var rng = random.new(seed)
+  outer_limit_days = exclusive_days + extra_days
   policy = Policy {
     exclusive_days,
-    outer_limit_days: exclusive_days + extra_days,
+    outer_limit_days,
     request_days,
     shared_release,
     earns_repeat: Map.of_pairs([("guide_star", true), ("wrong_target", false)]),
+    programs: Map.of_pairs([
+      ("first", rng.below(outer_limit_days + 1)),
+      ("second", rng.below(outer_limit_days + 1)),
+    ]),
   }
 
-  var rng = random.new(seed)
   var archive = Archive.new(policy)
   var model = Model { policy, today: era.start }
   var history = List<Event>(), daily_reports = List<Report>(), declined = List<DeclinedEvent>()

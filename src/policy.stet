@@ -1,7 +1,7 @@
 // The terms that the operations center sets.
 import json { Json }
 
-// The name of a team, a set, an observation or a cause. Names are compared exactly.
+// The name of a team, a set, an observation, a cause or a program. Names are compared exactly.
 pub type Name = Text where not it.is_blank(), "can't be blank"
 
 // No span is longer than the calendar, which runs from the year 0 to 9999.
@@ -18,7 +18,13 @@ pub data Policy {
 
   // This lists every cause, so that a misspelled one is noticed and doesn't cost a team its repeat.
   earns_repeat: Map<Name, Bool>,
-} where exclusive_days <= outer_limit_days, "outer_limit_days can't be less than exclusive_days"
+
+  // Each program's period, which replaces `exclusive_days` for its sets.
+  programs: Map<Name, Days> = Map(),
+}
+  where exclusive_days <= outer_limit_days, "outer_limit_days can't be less than exclusive_days",
+    programs.all((_, days) => days <= outer_limit_days),
+    "a period in programs can't be more than outer_limit_days"
 
 pub Policy is Json
 

@@ -23,3 +23,25 @@ test "a policy that makes no sense is refused" {
   expect complaint(sample.replace("wrong_target", " ")).contains("blank")
   expect complaint(sample.replace("wrong_target", "guide_star")).contains("appears twice")
 }
+
+fn with_fields(fields: Str) -> Text { sample.replace("}}", "}, {fields}}") }
+
+test "a program's period is from 0 to the outer limit" {
+  expect Policy.parse(sample).programs.is_empty()
+  expect Policy.parse(with_fields(`"programs": {"survey": 0, "large": 730}`)).programs
+    == Map.of_pairs([("survey", 0), ("large", 730)])
+  expect complaint(with_fields(`"programs": {"survey": 0, "large": 731}`))
+    .contains("can't be more than outer_limit_days")
+
+  wrong = each(
+    `{"a": -1}`,
+    `{"a": 1.5}`,
+    `{"a": "1"}`,
+    `{"a": null}`,
+    `{" ": 1}`,
+    `{"a": 1, "a": 2}`,
+    "[]",
+    "null",
+  )
+  expect complaint(with_fields(`"programs": ` + wrong)).contains("programs")
+}

@@ -21,6 +21,7 @@ pub spec fn is_in_calendar(archive: Archive, day: Day) -> Bool {
 pub spec fn names_fit(archive: Archive, action: Action) -> Bool {
   match action {
     :link(link) => not archive.sets.has(link.set)
+      and (if link.program is some(program) { archive.policy.programs.has(program) })
       and every at, name in link.observations { not link.observations[..at].has(name) }
     :delivery(delivery) => delivery.attempt <= tries(archive, delivery.observation)
     :failure(report) => report.attempt <= tries(archive, report.observation)
@@ -47,6 +48,7 @@ pub spec fn has_effect(archive: Archive, action: Action, day: Day) -> Bool {
 // The action changed just the fact that it names. An Archive's own claims then fix every date.
 pub spec fn took_effect(was: Archive, now: Archive, action: Action) -> Bool {
   has_the_sets(was, now, action)
+    and has_the_periods(was, now, action)
     and has_the_attempts(was, now, action)
     and has_the_waivers(was, now, action)
     and has_the_limits(was, now, action)
@@ -64,6 +66,20 @@ pub spec fn has_the_sets(was: Archive, now: Archive, action: Action) -> Bool {
       after?.team == before?.team
         and after?.observations == before?.observations
         and after?.linked == before?.linked
+    }
+  }
+}
+
+// A set keeps the program that its link named, with the days that the policy gives it.
+pub spec fn has_the_periods(was: Archive, now: Archive, action: Action) -> Bool {
+  every name, set in now.sets {
+    if action is :link(link) and link.set == name {
+      set.program?.name == link.program
+        and if set.program is some(program) {
+          now.policy.programs.get(program.name) == program.days
+        }
+    } else {
+      was.sets.get(name) is some(before) and set.program == before.program
     }
   }
 }

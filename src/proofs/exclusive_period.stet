@@ -37,11 +37,15 @@ proof fn due_is_fair(archive: Archive, name: Name, at: Size, dataset: Dataset) {
   observation = archive.observations[name]
   day = dataset.release
   prove every set, _ in observation.sets {
-    if has_come(archive.sets[set].completion, day - archive.policy.exclusive_days) {
-      day - dataset.delivered >= archive.policy.exclusive_days
+    if has_come(archive.sets[set].completion, day - archive.sets[set].period(archive.policy)) {
+      day - dataset.delivered >= archive.sets[set].period(archive.policy)
     }
   } by {
-    prove observation.is_settled(set, archive.policy, day - archive.policy.exclusive_days)
+    prove observation.is_settled(
+      set,
+      archive.policy,
+      day - archive.sets[set].period(archive.policy),
+    )
   }
 
   prove reaches_a_limit(observation, archive.sets, archive.policy, dataset.deadline)

@@ -187,3 +187,40 @@ test "shared data follows each set's own period" {
   expect after(events, :earliest).release("x") == earliest
   expect after(events, :latest).release("x") == latest
 }
+
+test "a survey's data is public on delivery, even while it's unfinished or owed a repeat" {
+  archive = after(
+    [
+      link(0, "b", "blue", ["z", "w"], "survey"),
+      delivery(1, "z"),
+      failure(2, "z", "guide_star"),
+      request_repeat(3, "b", "z"),
+      delivery(4, "z", 2),
+    ],
+    each(Sharing.all),
+  )
+
+  expect archive.release("z") == 1 and archive.release("z", 2) == 4
+}
+
+test "a set with no program still waits to be complete when exclusive_days is 0" {
+  var archive = Archive.new(Policy { ..short_policy(), exclusive_days: 0 })
+  for event in [link(0, "a", "red", ["x", "y"]), delivery(1, "x")] {
+    expect archive.record(event) is none
+  }
+
+  expect archive.release("x") == 31
+}
+
+test "a survey's link publishes private data only under the earliest rule" {
+  events = [delivery(1, "x"), delivery(2, "y"), link(5, "b", "blue", ["x", "z"], "survey")]
+  expect after(events, :earliest).release("x") == 5
+  expect after(events, :latest).release("x") == 12
+  expect after(events, :latest).may_read("blue", "x", 1)
+}
+
+test "a survey's outer limit binds shared data, as any set's does" {
+  survey: List<Event> = [link(0, "b", "blue", ["x", "z"], "survey"), delivery(1, "z")]
+  archive = after(survey + [delivery(28, "x"), delivery(28, "y")])
+  expect archive.release("x") == 31 and archive.release("y") == 38
+}

@@ -22,6 +22,7 @@ pub spec fn may_publish(archive: Archive, observation: Observation, day: Int) ->
 
 spec fn is_access_over(archive: Archive, set: Name, day: Int) -> Bool {
   linked = archive.sets.get(set) else return false
+  if linked.has_no_period() { return linked.linked <= day }
   has_waived(archive, set, day) or is_complete(archive, set, day - linked.period(archive.policy))
 }
 

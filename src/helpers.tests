@@ -10,7 +10,7 @@ pub fn short_policy(shared_release: Sharing = :latest) -> Policy {
     request_days: 5,
     shared_release,
     earns_repeat: Map.of_pairs([("guide_star", true), ("wrong_target", false)]),
-    programs: Map.of_pairs([("small", 4), ("large", 20)]),
+    programs: Map.of_pairs([("survey", 0), ("small", 4), ("large", 20)]),
   }
 }
 

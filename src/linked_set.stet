@@ -24,7 +24,7 @@ pub data LinkedSet {
 }
 
 // What decides the end of a set's exclusive access.
-pub type Basis = period | outer_limit | waiver
+pub type Basis = period | outer_limit | waiver | no_period
 
 // `end` is the first day on which the set no longer keeps data private.
 pub data Term { end: Day, basis: Basis }
@@ -47,8 +47,15 @@ pub fn LinkedSet.period_days(self, policy: Policy) -> Int {
   @program?.days else policy.exclusive_days
 }
 
-// On `day` the set has reached its outer limit, waived its access or had its whole period.
+// The set's program gives no exclusive access. An `exclusive_days` of 0 doesn't count.
+pub spec fn LinkedSet.has_no_period(self) -> Bool {
+  @program is some(program) and program.days == 0
+}
+
+// On `day` the set has reached its outer limit, waived its access or had its whole period. One with
+// no period has ended from its link on.
 pub spec fn LinkedSet.has_ended(self, policy: Policy, day: Int) -> Bool {
+  if @has_no_period() { return @linked <= day }
   has_come(@started, day - policy.outer_limit_days)
     or has_come(@waived, day)
     or has_come(@completion, day - @period(policy))
@@ -60,13 +67,15 @@ pub spec fn LinkedSet.ends_by(self, basis: Basis, policy: Policy, end: Int) -> B
     :period => @completion is some(day) and end == day + @period(policy)
     :outer_limit => @started is some(day) and end == day + policy.outer_limit_days
     :waiver => @waived is some(day) and end == day
+    :no_period => @has_no_period() and end == @linked
   }
 }
 
-// A set has no term until its outer limit starts.
+// A set has no term until its outer limit starts, unless it has no period.
 pub fn LinkedSet.term(self, policy: Policy) -> Term? {
-  claim (result is none) == (@started is none)
-  claim if result is some(term) and @started is some(started) {
+  claim (result is none) == (@started is none and not @has_no_period())
+  claim if @has_no_period() { result == Term { end: @linked, basis: :no_period } }
+  claim if result is some(term) and @started is some(started) and not @has_no_period() {
     // Nothing takes the end past the outer limit, a waiver or the end of the period.
     term.end <= started + policy.outer_limit_days
       and (if @waived is some(day) { term.end <= day })
@@ -75,6 +84,8 @@ pub fn LinkedSet.term(self, policy: Policy) -> Term? {
 
   // And nothing else ends it.
   claim if result is some(term) { @ends_by(term.basis, policy, term.end) }
+
+  if @program?.days == 0 { return Term { end: @linked, basis: :no_period } }
 
   var term = Term { end: try @outer_limit(policy), basis: :outer_limit }
   period = @period_days(policy)

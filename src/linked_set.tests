@@ -21,6 +21,20 @@ test "a waiver can only shorten the term" {
   expect term_of(2, 7, waived: each(17, 18)) == Term { end: 17, basis: :period }
 }
 
+test "a program of 0 days ends the term on the day of the link, whatever else happens" {
+  set = LinkedSet {
+    team: "red",
+    observations: ["m31"],
+    linked: 3,
+    program: Program { name: "survey", days: 0 },
+    started: each(none, 3, 5),
+    completion: each(none, 3, 7),
+    waived: each(none, 3, 9),
+  }
+
+  expect set.term(short_policy()) == Term { end: 3, basis: :no_period }
+}
+
 test "the policy chooses among the sets that share an observation" {
   expect shared_end([20, 10, 30, 10], :earliest) == 10
   expect shared_end([20, 30, 10, 30], :latest) == 30

@@ -14,6 +14,7 @@ data ModelSet {
   name: Name,
   team: Name,
   observations: List<Name>,
+  linked: Int,
   program: Name?,
   given_up: List<Name> = [],
   has_waived: Bool = false,
@@ -64,9 +65,13 @@ fn Model.period(self, set: ModelSet) -> Int {
   if set.program is some(name) { @policy.programs[name] } else { @policy.exclusive_days }
 }
 
+fn Model.is_survey(self, set: ModelSet) -> Bool {
+  set.program is some(name) and @policy.programs[name] == 0
+}
+
 fn Model.is_exclusive(self, set: ModelSet) -> Bool {
   is_over = set.complete_since is some(day) and @today - day >= @period(set)
-  not (is_over or set.has_waived or @is_past_limit(set))
+  not (@is_survey(set) or is_over or set.has_waived or @is_past_limit(set))
 }
 
 // Notices what has become true since the last look.
@@ -113,6 +118,7 @@ fn Model.apply(edit self, action: Action) -> Bool? {
         name: new.set,
         team: new.team,
         observations: new.observations,
+        linked: @today,
         program: new.program,
         limit_since: if joins_private_data { @today } else { none },
       })
@@ -208,7 +214,13 @@ fn expect_same(archive: Archive, model: Model) {
   for at, set in model.sets {
     row = report.sets[at]
     expect row.completed == set.complete_since.map(day => date_of(day))
-    expect (row.access_ends is none) == (set.limit_since is none)
+    expect (row.basis == :no_period) == model.is_survey(set)
+    if model.is_survey(set) {
+      expect row.access_ends == date_of(set.linked)
+    } else {
+      expect (row.access_ends is none) == (set.limit_since is none)
+    }
+
     if row.access_ends is some(end) { expect (report.today < end) == model.is_exclusive(set) }
     expect row.team == set.team
   }
@@ -232,23 +244,13 @@ fn random_event(edit rng: random.Rng, model: Model) -> Event {
   match rng.below(24) {
     0..=3 => {
       team = if rng.below(2) == 0 { "red" } else { "blue" }
-      programs: List<Name?> = [
-        none,
-        none,
-        none,
-        none,
-        "first",
-        "first",
-        "second",
-        "second",
-        "unlisted",
-      ]
+      programs: List<Name> = ["survey", "first", "first", "second", "unlisted"]
       link(
         day,
         set,
         team,
         observation_names.filter(name => name == observation or rng.below(2) == 0),
-        programs[rng.below(programs.size)],
+        if rng.below(2) == 0 { programs[rng.below(programs.size)] } else { none },
       )
     }
     4..=9 => delivery(day, observation, attempt)
@@ -286,6 +288,7 @@ test "the library agrees with the model after every event and on every day" (
     shared_release,
     earns_repeat: Map.of_pairs([("guide_star", true), ("wrong_target", false)]),
     programs: Map.of_pairs([
+      ("survey", 0),
       ("first", rng.below(outer_limit_days + 1)),
       ("second", rng.below(outer_limit_days + 1)),
     ]),

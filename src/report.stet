@@ -20,7 +20,7 @@ pub data SetRow {
   set: Name,
   team: Name,
   completed: time.Date?,    // none while it's unfinished
-  access_ends: time.Date?,  // none until its outer limit starts
+  access_ends: time.Date?,  // none until its outer limit starts, unless it has no period
   basis: Basis?,
 }
 
@@ -183,11 +183,13 @@ spec fn has_no_dataset_twice(rows: [DatasetRow]) -> Bool {
 
 spec fn is_true_of_set(archive: Archive, row: SetRow) -> Bool {
   set = archive.sets.get(row.set) else return false
+  has_no_end = set.started is none and not set.has_no_period()
   row.team == set.team
     and row.completed?.day_number()
       == (if has_come(set.completion, archive.today) { set.completion } else { none })
-    and (row.access_ends is none) == (set.started is none)
-    and (row.basis is none) == (set.started is none)
+    and (row.access_ends is none) == has_no_end
+    and (row.basis is none) == has_no_end
+    and (row.basis == :no_period) == set.has_no_period()
     and if row.access_ends is some(end) and row.basis is some(basis) {
       set.ends_by(basis, archive.policy, end.day_number())
         and not set.has_ended(archive.policy, end.day_number() - 1)

@@ -36,6 +36,7 @@ fn set_cells(row: SetRow) -> List<Text> {
     some(:period) => "period"
     some(:outer_limit) => "outer limit"
     some(:waiver) => "waiver"
+    some(:no_period) => "no period"
     none => ""
   }
 

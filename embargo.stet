@@ -42,7 +42,9 @@ pub type Delivery = history.Delivery
 pub type FailureReport = history.FailureReport
 pub type Repeat = history.Repeat
 pub type AccessWaiver = history.AccessWaiver
+pub type Extension = history.Extension
 pub type AttemptNumber = history.AttemptNumber
+pub type ExtraDays = history.ExtraDays
 pub type Names = history.Names
 
 // The answers.

@@ -8,7 +8,7 @@ import time
 import ./dataset { Dataset }
 import ./days { Day, date_of, first_day, last_day }
 import ./exclusive_period { due_releases_are_not_early, publishes_nothing_early }
-import ./history { AccessWaiver, Action, Delivery, Event, FailureReport, Link, Repeat }
+import ./history { AccessWaiver, Action, Delivery, Event, Extension, FailureReport, Link, Repeat }
 import ./linked_set { LinkedSet, Program }
 import ./observation { Attempt, Declined, Failure, Observation }
 import ./outer_limits {
@@ -181,6 +181,7 @@ pub fn Archive.record(edit self, event: Event) -> Declined? fails Problem {
     :request_repeat(repeat) => @request_repeat(repeat)
     :waive_repeat(repeat) => @waive_repeat(repeat)
     :waive_access(waiver) => @waive_access(waiver)
+    :extend_access(extension) => @extend_access(extension)
   }
 }
 
@@ -212,6 +213,7 @@ fn Archive.check(self, action: Action) fails Problem {
       }
     }
     :waive_access(waiver) => if not @sets.has(waiver.set) { fail :unknown_set(waiver.set) }
+    :extend_access(asked) => if not @sets.has(asked.set) { fail :unknown_set(asked.set) }
   }
 }
 
@@ -402,6 +404,22 @@ fn Archive.waive_access(edit self, waiver: AccessWaiver) -> Declined? {
     observation.only_releases_moved((old @observations)[name], @today)
   }
 
+  none
+}
+
+fn Archive.extend_access(edit self, extension: Extension) -> Declined? {
+  claim (result is none) == has_effect(old self, :extend_access(extension), @today)
+  claim if result is none { took_effect(old self, self, :extend_access(extension)) }
+  claim if result is not none { identical(self, old self) }
+
+  edit set = @sets[extension.set]
+  if set.waived is not none { return :access_ended }
+  if set.term(@policy) is some(term) and term.end <= @today { return :access_ended }
+  if extension.days > @policy.extension_days - set.extended { return :over_allowance }
+
+  set.extended += extension.days
+  names = Set.of(set.observations)
+  schedule.reschedule(@sets, edit @observations, names, @policy, @today)
   none
 }
 

@@ -1,6 +1,7 @@
-// The period is 10 days, the outer limit is 30, and a team has 5 days to ask for a repeat.
+// The period is 10 days, the outer limit is 30, and a team has 5 days to ask for a repeat. The
+// programs give 0, 4 and 20 days, and a set may be extended by 8.
 import ./helpers {
-  delivery, failure, link, request_repeat, short_policy, waive_access, waive_repeat,
+  delivery, extend_access, failure, link, request_repeat, short_policy, waive_access, waive_repeat,
 }
 import ./policy { Sharing }
 
@@ -157,6 +158,7 @@ test "an event that doesn't fit the history changes nothing" {
   expect archive.record(request_repeat(6, "a", "z")) fails :not_in_set("z", "a")
   expect archive.record(waive_repeat(6, "b", "x")) fails :unknown_set("b")
   expect archive.record(waive_access(6, "b")) fails :unknown_set("b")
+  expect archive.record(extend_access(6, "b", 1)) fails :unknown_set("b")
   expect archive == before
 }
 
@@ -223,4 +225,65 @@ test "a survey's outer limit binds shared data, as any set's does" {
   survey: List<Event> = [link(0, "b", "blue", ["x", "z"], "survey"), delivery(1, "z")]
   archive = after(survey + [delivery(28, "x"), delivery(28, "y")])
   expect archive.release("x") == 31 and archive.release("y") == 38
+}
+
+test "an extension counts from before there's data, and again when the period restarts" {
+  extended = [extend_access(0, "a", 3), delivery(1, "x"), delivery(2, "y")]
+  expect after(extended).release("x") == 15
+  expect after(extended + [extend_access(14, "a", 5)]).release("x") == 20
+  expect after(extended + [failure(3, "y", "guide_star"), waive_repeat(6, "a", "y")]).release("x")
+    == 19
+}
+
+test "an extension past the allowance is declined whole, and uses up nothing" {
+  var archive = after([delivery(1, "x"), delivery(2, "y"), extend_access(3, "a", 5)])
+  expect archive.record(extend_access(4, "a", each(4, Int.max_value()))) == :over_allowance
+  expect archive.release("x") == 17
+  expect archive.record(extend_access(4, "a", 3)) is none
+  expect archive.release("x") == 20
+}
+
+test "access that has ended can't be extended, by however many days" {
+  (events, day): (List<Event>, Day) = each(
+    ([link(0, "b", "blue", ["z"]), delivery(1, "z")], 11),
+    ([link(0, "b", "blue", ["z", "w"]), delivery(1, "z")], 31),
+    ([link(0, "b", "blue", ["z"]), waive_access(1, "b")], 1),
+    ([link(0, "b", "blue", ["z"], "survey")], 0),
+  )
+
+  var archive = after(events)
+  expect archive.record(extend_access(day, "b", each(1, 9))) == :access_ended
+}
+
+test "a reopened set can be extended again, which moves only its private data" {
+  archive = after([
+    delivery(1, "x"),
+    delivery(2, "y"),
+    failure(13, "y", "guide_star"),
+    extend_access(13, "a", 2),
+    request_repeat(13, "a", "y"),
+    delivery(14, "y", 2),
+  ])
+
+  expect archive.release("x") == 12 and archive.release("y") == 12 and archive.release("y", 2) == 26
+}
+
+test "a set with only public data has no end of access, so it can be extended at any time" {
+  archive = after([delivery(1, "x"), link(50, "b", "blue", ["x"]), extend_access(99, "b", 8)])
+  expect archive.release("x") == 31 and archive.sets["b"].extended == 8
+}
+
+test "an extension may reach past the outer limit, which still ends the access" {
+  expect after([delivery(1, "x"), delivery(18, "y"), extend_access(19, "a", 8)]).release("y") == 31
+}
+
+test "one set's extension holds shared data back only under the latest rule" {
+  events = [
+    link(0, "b", "blue", ["x"]),
+    delivery(1, "x"),
+    delivery(1, "y"),
+    extend_access(2, "b", 8),
+  ]
+  expect after(events, :earliest).release("x") == 11
+  expect after(events, :latest).release("x") == 19 and after(events, :latest).release("y") == 11
 }

@@ -1,5 +1,5 @@
 import ./days { Day, date_of }
-import ./history { AccessWaiver, Delivery, Event, FailureReport, Link, Repeat }
+import ./history { AccessWaiver, Delivery, Event, Extension, FailureReport, Link, Repeat }
 import ./policy { Name, Policy, Sharing }
 
 // The spans are short, so that a test's days are easy to add up.
@@ -11,6 +11,7 @@ pub fn short_policy(shared_release: Sharing = :latest) -> Policy {
     shared_release,
     earns_repeat: Map.of_pairs([("guide_star", true), ("wrong_target", false)]),
     programs: Map.of_pairs([("survey", 0), ("small", 4), ("large", 20)]),
+    extension_days: 8,
   }
 }
 
@@ -42,4 +43,8 @@ pub fn waive_repeat(day: Day, set: Name, observation: Name) -> Event {
 
 pub fn waive_access(day: Day, set: Name) -> Event {
   Event { date: date_of(day), action: :waive_access(AccessWaiver { set }) }
+}
+
+pub fn extend_access(day: Day, set: Name, days: Int) -> Event {
+  Event { date: date_of(day), action: :extend_access(Extension { set, days }) }
 }

@@ -13,9 +13,12 @@ pub type Action =
   | request_repeat(Repeat)
   | waive_repeat(Repeat)
   | waive_access(AccessWaiver)
+  | extend_access(Extension)
 
 // The original is attempt 1, its repeat is attempt 2, and so on.
 pub type AttemptNumber = Int where it >= 1
+
+pub type ExtraDays = Int where it >= 1
 
 pub type Names = List<Name> where not it.is_empty(), "can't be empty"
 
@@ -26,6 +29,7 @@ pub data Delivery { observation: Name, attempt: AttemptNumber = 1 }
 pub data FailureReport { observation: Name, attempt: AttemptNumber = 1, cause: Name }
 pub data Repeat { set: Name, observation: Name }
 pub data AccessWaiver { set: Name }
+pub data Extension { set: Name, days: ExtraDays }
 
 Action is Json { tag = :member("type") }
 

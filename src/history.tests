@@ -14,6 +14,8 @@ test "each kind of event is read" {
   expect action_of(`"type":"waive_repeat","set":"a","observation":"x"`)
     == :waive_repeat(Repeat { set: "a", observation: "x" })
   expect action_of(`"type":"waive_access","set":"a"`) == :waive_access(AccessWaiver { set: "a" })
+  expect action_of(`"type":"extend_access","set":"a","days":1`)
+    == :extend_access(Extension { set: "a", days: 1 })
 }
 
 test "a malformed event is refused" {
@@ -25,6 +27,10 @@ test "a malformed event is refused" {
     `"type":"link","set":"a","team":"red","observations":["x"],"program":""`,
     `"type":"waive_access","set":"a","observation":"x"`,
     `"type":"failure","observation":"x"`,
+    `"type":"extend_access","set":"a"`,
+    `"type":"extend_access","set":"a","days":0`,
+    `"type":"extend_access","set":"a","days":-1`,
+    `"type":"extend_access","set":"a","days":1.5`,
     `"type":"eclipse"`,
   )
 

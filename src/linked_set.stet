@@ -21,6 +21,9 @@ pub data LinkedSet {
 
   // The day that the team gave up its exclusive access.
   waived: Day? = none,
+
+  // The days that its extensions have added to its period, in all.
+  extended: Days = 0,
 }
 
 // What decides the end of a set's exclusive access.
@@ -36,15 +39,15 @@ pub fn LinkedSet.outer_limit(self, policy: Policy) -> Day? {
 // The days that the set's access lasts once it's complete, if nothing ends it sooner.
 pub spec fn LinkedSet.period(self, policy: Policy) -> Int {
   match @program {
-    some(program) => program.days
-    none => policy.exclusive_days
+    some(program) => program.days + @extended
+    none => policy.exclusive_days + @extended
   }
 }
 
 pub fn LinkedSet.period_days(self, policy: Policy) -> Int {
   claim result == @period(policy)
 
-  @program?.days else policy.exclusive_days
+  (@program?.days else policy.exclusive_days) + @extended
 }
 
 // The set's program gives no exclusive access. An `exclusive_days` of 0 doesn't count.

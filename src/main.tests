@@ -74,6 +74,7 @@ test "each event that doesn't fit is explained" with scenarios {
       "the policy doesn't list the program smal",
     ),
     ("waive_access", `"set":"b"`, "there's no set b"),
+    ("extend_access", `"set":"b","days":1`, "there's no set b"),
     ("delivery", `"observation":"y"`, "no set includes observation y"),
     ("delivery", `"observation":"x","attempt":2`, "observation x has no approved attempt 2"),
     ("failure", `"observation":"x","cause":"rain"`, "the policy doesn't list the cause rain"),

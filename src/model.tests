@@ -4,7 +4,9 @@ import json
 import random
 import ./archive { Archive }
 import ./days { date_of, first_day, last_day }
-import ./helpers { delivery, failure, link, request_repeat, waive_access, waive_repeat }
+import ./helpers {
+  delivery, extend_access, failure, link, request_repeat, waive_access, waive_repeat,
+}
 import ./history { Action, Event }
 import ./policy { Name, Policy, Sharing }
 import ./replay { DeclinedEvent, Replay, replay }
@@ -18,6 +20,7 @@ data ModelSet {
   program: Name?,
   given_up: List<Name> = [],
   has_waived: Bool = false,
+  extensions: List<Int> = [],
   limit_since: Int? = none,
   complete_since: Int? = none,
 }
@@ -62,7 +65,8 @@ fn Model.is_past_limit(self, set: ModelSet) -> Bool {
 }
 
 fn Model.period(self, set: ModelSet) -> Int {
-  if set.program is some(name) { @policy.programs[name] } else { @policy.exclusive_days }
+  base = if set.program is some(name) { @policy.programs[name] } else { @policy.exclusive_days }
+  base + set.extensions.sum()
 }
 
 fn Model.is_survey(self, set: ModelSet) -> Bool {
@@ -160,6 +164,14 @@ fn Model.apply(edit self, action: Action) -> Bool? {
       if @sets[at].has_waived { return false }
       @sets[at].has_waived = true
     }
+    :extend_access(asked) => {
+      at = try @set_at(asked.set)
+      set = copy @sets[at]
+      has_ended = set.limit_since is not none and not @is_exclusive(set)
+      if set.has_waived or @is_survey(set) or has_ended { return false }
+      if set.extensions.sum() + asked.days > @policy.extension_days { return false }
+      @sets[at].extensions.push(asked.days)
+    }
   }
 
   @look()
@@ -241,7 +253,7 @@ fn random_event(edit rng: random.Rng, model: Model) -> Event {
   tried = max(1, model.tries.count(one => one.observation == observation))
   attempt = if rng.below(4) > 0 { tried } else { 1 + rng.below(tried + 1) }
   day = model.today
-  match rng.below(24) {
+  match rng.below(27) {
     0..=3 => {
       team = if rng.below(2) == 0 { "red" } else { "blue" }
       programs: List<Name> = ["survey", "first", "first", "second", "unlisted"]
@@ -258,6 +270,7 @@ fn random_event(edit rng: random.Rng, model: Model) -> Event {
     14 => failure(day, observation, "wrong_target", attempt)
     15..=20 => request_repeat(day, set, observation)
     21..=22 => waive_repeat(day, set, observation)
+    23..=25 => extend_access(day, set, 1 + rng.below(5))
     else => waive_access(day, set)
   }
 }
@@ -276,6 +289,7 @@ test "the library agrees with the model after every event and on every day" (
   exclusive_days: Span,
   extra_days: Span,
   request_days: Span,
+  extension_days: Span,
   shared_release: Sharing,
   era: Era,
 ) {
@@ -292,6 +306,7 @@ test "the library agrees with the model after every event and on every day" (
       ("first", rng.below(outer_limit_days + 1)),
       ("second", rng.below(outer_limit_days + 1)),
     ]),
+    extension_days,
   }
 
   var archive = Archive.new(policy)

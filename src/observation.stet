@@ -53,6 +53,8 @@ pub table Declined    | message: Str {
   repeat_already_open | "a repeat is already open"
   cause_not_eligible  | "the cause doesn't earn a repeat"
   too_late            | "the time to ask for a repeat has run out"
+  access_ended        | "its access has already ended"
+  over_allowance      | "that's more than the policy allows"
 }
 
 pub fn Observation.new(set: Name) -> Observation {

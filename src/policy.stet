@@ -21,6 +21,9 @@ pub data Policy {
 
   // Each program's period, which replaces `exclusive_days` for its sets.
   programs: Map<Name, Days> = Map(),
+
+  // The most that one set's extensions may add up to.
+  extension_days: Days = 0,
 }
   where exclusive_days <= outer_limit_days, "outer_limit_days can't be less than exclusive_days",
     programs.all((_, days) => days <= outer_limit_days),

@@ -45,3 +45,10 @@ test "a program's period is from 0 to the outer limit" {
   )
   expect complaint(with_fields(`"programs": ` + wrong)).contains("programs")
 }
+
+test "the policy allows no extension unless it says so" {
+  expect Policy.parse(sample).extension_days == 0
+  expect Policy.parse(with_fields(`"extension_days": 1000`)).extension_days == 1000
+  expect complaint(with_fields(`"extension_days": ` + each("-1", "1.5", "null")))
+    .contains("extension_days")
+}

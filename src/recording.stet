@@ -29,6 +29,7 @@ pub spec fn names_fit(archive: Archive, action: Action) -> Bool {
     :request_repeat(repeat) | :waive_repeat(repeat) =>
       archive.sets.get(repeat.set) is some(set) and set.observations.has(repeat.observation)
     :waive_access(waiver) => archive.sets.has(waiver.set)
+    :extend_access(extension) => archive.sets.has(extension.set)
   }
 }
 
@@ -42,7 +43,18 @@ pub spec fn has_effect(archive: Archive, action: Action, day: Day) -> Bool {
       and not has_open_repeat(archive, repeat.observation)
     :waive_repeat(repeat) => is_owed(archive, repeat.set, repeat.observation, day)
     :waive_access(waiver) => archive.sets.get(waiver.set)?.waived is none
+    :extend_access(extension) => archive.sets.get(extension.set) is some(set)
+      and not has_no_access(archive, extension.set, day)
+      and set.extended + extension.days <= archive.policy.extension_days
   }
+}
+
+// The set has waived its access, or it has an end of access, which is `day` or earlier.
+pub spec fn has_no_access(archive: Archive, name: Name, day: Day) -> Bool {
+  set = archive.sets.get(name) else return false
+  set.waived is not none
+    or set.has_no_period()
+    or (set.started is not none and set.has_ended(archive.policy, day))
 }
 
 // The action changed just the fact that it names. An Archive's own claims then fix every date.
@@ -70,16 +82,21 @@ pub spec fn has_the_sets(was: Archive, now: Archive, action: Action) -> Bool {
   }
 }
 
-// A set keeps the program that its link named, with the days that the policy gives it.
+// A set keeps the program that its link named, with the days that the policy gives it. Only its
+// own extensions add to that, and nothing takes one away.
 pub spec fn has_the_periods(was: Archive, now: Archive, action: Action) -> Bool {
   every name, set in now.sets {
     if action is :link(link) and link.set == name {
       set.program?.name == link.program
+        and set.extended == 0
         and if set.program is some(program) {
           now.policy.programs.get(program.name) == program.days
         }
     } else {
-      was.sets.get(name) is some(before) and set.program == before.program
+      added = if action is :extend_access(asked) and asked.set == name { asked.days } else { 0 }
+      was.sets.get(name) is some(before)
+        and set.program == before.program
+        and set.extended == before.extended + added
     }
   }
 }
@@ -130,7 +147,8 @@ pub spec fn has_the_limits(was: Archive, now: Archive, action: Action) -> Bool {
       :link(link) => link.set == name
         and any member in link.observations { is_private(was, member, now.today) }
       :delivery(sent) => set.observations.has(sent.observation)
-      :failure(_) | :request_repeat(_) | :waive_repeat(_) | :waive_access(_) => false
+      :failure(_) | :request_repeat(_) | :waive_repeat(_) | :waive_access(_) | :extend_access(_) =>
+        false
     }
 
     before = was.sets.get(name)?.started
@@ -167,7 +185,7 @@ pub spec fn loses_no_repeat(was: Archive, now: Archive, action: Action) -> Bool 
       :waive_repeat(waiver) => waiver.set == set and waiver.observation == name
       :delivery(sent) => sent.observation == name and is_open_repeat(was, name, sent.attempt)
       :failure(report) => report.observation == name and is_open_repeat(was, name, report.attempt)
-      :link(_) | :request_repeat(_) | :waive_access(_) => false
+      :link(_) | :request_repeat(_) | :waive_access(_) | :extend_access(_) => false
     }
 
     if is_owed(was, set, name, now.today) and not is_its_outcome {

@@ -86,5 +86,7 @@ fn describe(action: Action) -> Text {
     :request_repeat(repeat) => "{repeat.set} asks to repeat {repeat.observation}"
     :waive_repeat(repeat) => "{repeat.set} waives the repeat of {repeat.observation}"
     :waive_access(waiver) => "{waiver.set} waives its exclusive access"
+    :extend_access(asked) if asked.days == 1 => "{asked.set} asks for 1 more day"
+    :extend_access(asked) => "{asked.set} asks for {asked.days} more days"
   }
 }

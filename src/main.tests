@@ -481,3 +481,190 @@ test "a link starts the outer limit on the eve of a release, but not on its day"
     )
   })
 }
+
+const program_policy = `{"exclusive_days":365,"outer_limit_days":730,"request_days":90,`
+  + `"shared_release":"latest","earns_repeat":{"guide_star":true,"safe_mode":true,`
+  + `"wrong_target":false},"programs":{"survey":0,"small":180,"large":540},"extension_days":180}`
+
+fn run_with(policy: Str, history: [Text], flags: Str) -> CommandResult {
+  write_file("policy", policy)
+  run_command("policy - {flags}", input: history.join("\n"))
+}
+
+test "each program has its own period, and a survey has none" with scenarios {
+  history = [
+    line("2025-01-01", "link", `"set":"plain","team":"red","observations":["m31"]`),
+    line(
+      "2025-01-01",
+      "link",
+      `"set":"quick","team":"blue","observations":["m32"],"program":"small"`,
+    ),
+    line(
+      "2025-01-01",
+      "link",
+      `"set":"wide","team":"green","observations":["f1","f2"],"program":"survey"`,
+    ),
+    line(
+      "2025-01-01",
+      "link",
+      `"set":"later","team":"green","observations":["f3"],"program":"survey"`,
+    ),
+    line("2025-02-01", "delivery", `"observation":"m31"`),
+    line("2025-02-01", "delivery", `"observation":"m32"`),
+    line("2025-02-01", "delivery", `"observation":"f1"`),
+    line("2025-07-01", "failure", `"observation":"f1","cause":"guide_star"`),
+  ]
+
+  with_tool(() => {
+    expect run_with(program_policy, history, "--today 2025-07-31") == CommandResult {
+      stdout: """
+        As of 2025-07-31
+
+        Sets
+        set    team   completed   access ends  by
+        plain  red    2025-02-01  2026-02-01   period
+        quick  blue   2025-02-01  2025-07-31   period
+        wide   green  unfinished  2025-01-01   no period
+        later  green  unfinished  2025-01-01   no period
+
+        Periods
+        set    program  days  of which extended
+        quick  small    180   0
+        wide   survey   0     0
+        later  survey   0     0
+
+        Outstanding repeats
+        observation  attempt  cause       status                 owed to
+        f1           2        guide_star  request by 2025-09-29  wide
+
+        Datasets
+        observation  attempt  quality  delivered   release     readers
+        m31          1        good     2025-02-01  2026-02-01  only red
+        m32          1        good     2025-02-01  2025-07-31  everyone
+        f1           1        failed   2025-02-01  2025-02-01  everyone
+
+        Declined events: none
+
+        """,
+    }
+  })
+}
+
+// Three sets with different periods share m31 and m32.
+const mixed_history: List<Text> = [
+  line(
+    "2025-01-01",
+    "link",
+    `"set":"a","team":"red","observations":["m31","m32"],"program":"small"`,
+  ),
+  line("2025-01-01", "link", `"set":"b","team":"blue","observations":["m32"]`),
+  line("2025-02-01", "delivery", `"observation":"m31"`),
+  line("2025-02-01", "delivery", `"observation":"m32"`),
+  line(
+    "2025-03-01",
+    "link",
+    `"set":"wide","team":"green","observations":["m31","f1"],"program":"survey"`,
+  ),
+  line("2025-04-01", "extend_access", `"set":"b","days":30`),
+]
+
+test "under the latest rule, a shorter period doesn't publish another set's data" with scenarios {
+  expected = `{"report":{"today":"2025-06-01","sets":[{"set":"a","team":"red",`
+    + `"program":"small","period_days":180,"completed":"2025-02-01",`
+    + `"access_ends":"2025-07-31","basis":"period"},{"set":"b","team":"blue",`
+    + `"period_days":395,"extended_days":30,"completed":"2025-02-01",`
+    + `"access_ends":"2026-03-03","basis":"period"},{"set":"wide","team":"green",`
+    + `"program":"survey","period_days":0,"access_ends":"2025-03-01",`
+    + `"basis":"no_period"}],"repeats":[],"datasets":[{"observation":"m31","attempt":1,`
+    + `"has_failed":false,"delivered":"2025-02-01","release":"2025-07-31",`
+    + `"readers":{"teams":["red","green"]}},{"observation":"m32","attempt":1,`
+    + `"has_failed":false,"delivered":"2025-02-01","release":"2026-03-03",`
+    + `"readers":{"teams":["red","blue"]}}]},"declined":[]}`
+  with_tool(() => {
+    expect run_with(program_policy, mixed_history, "--today 2025-06-01 --json")
+      == CommandResult { stdout: expected + "\n" }
+  })
+}
+
+test "under the earliest rule, a survey's link publishes private data at once" with scenarios {
+  policy = program_policy.replace("latest", "earliest")
+  with_tool(() => {
+    expect run_with(policy, mixed_history, "--today 2025-06-01") == CommandResult {
+      stdout: """
+        As of 2025-06-01
+
+        Sets
+        set   team   completed   access ends  by
+        a     red    2025-02-01  2025-07-31   period
+        b     blue   2025-02-01  2026-03-03   period
+        wide  green  unfinished  2025-03-01   no period
+
+        Periods
+        set   program  days  of which extended
+        a     small    180   0
+        b              395   30
+        wide  survey   0     0
+
+        Outstanding repeats: none
+
+        Datasets
+        observation  attempt  quality  delivered   release     readers
+        m31          1        good     2025-02-01  2025-03-01  everyone
+        m32          1        good     2025-02-01  2025-07-31  only red, blue
+
+        Declined events: none
+
+        """,
+    }
+  })
+}
+
+test "extensions add up to the allowance, until the day that access ends" with scenarios {
+  history = [
+    line("2025-01-01", "link", `"set":"a","team":"red","observations":["m31"]`),
+    line("2025-01-01", "link", `"set":"b","team":"blue","observations":["m32"],"program":"small"`),
+    line("2025-01-01", "link", `"set":"c","team":"green","observations":["m33"],"program":"small"`),
+    line("2025-01-15", "extend_access", `"set":"a","days":100`),
+    line("2025-02-01", "delivery", `"observation":"m31"`),
+    line("2025-02-01", "delivery", `"observation":"m32"`),
+    line("2025-02-01", "delivery", `"observation":"m33"`),
+    line("2025-03-01", "extend_access", `"set":"a","days":81`),
+    line("2025-03-01", "extend_access", `"set":"a","days":80`),
+    line("2025-07-30", "extend_access", `"set":"b","days":30`),
+    line("2025-07-31", "extend_access", `"set":"c","days":200`),
+  ]
+
+  with_tool(() => {
+    expect run_with(program_policy, history, "--today 2025-08-01") == CommandResult {
+      stdout: """
+        As of 2025-08-01
+
+        Sets
+        set  team   completed   access ends  by
+        a    red    2025-02-01  2026-07-31   period
+        b    blue   2025-02-01  2025-08-30   period
+        c    green  2025-02-01  2025-07-31   period
+
+        Periods
+        set  program  days  of which extended
+        a             545   180
+        b    small    210   30
+        c    small    180   0
+
+        Outstanding repeats: none
+
+        Datasets
+        observation  attempt  quality  delivered   release     readers
+        m31          1        good     2025-02-01  2026-07-31  only red
+        m32          1        good     2025-02-01  2025-08-30  only blue
+        m33          1        good     2025-02-01  2025-07-31  everyone
+
+        Declined events
+        date        event                     reason
+        2025-03-01  a asks for 81 more days   that's more than the policy allows
+        2025-07-31  c asks for 200 more days  its access has already ended
+
+        """,
+    }
+  })
+}

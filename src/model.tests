@@ -234,7 +234,11 @@ fn expect_same(archive: Archive, model: Model) {
     }
 
     if row.access_ends is some(end) { expect (report.today < end) == model.is_exclusive(set) }
-    expect row.team == set.team
+    expect row.team == set.team and row.program == set.program
+    is_extended = not set.extensions.is_empty()
+    expect row.extended_days == if is_extended { set.extensions.sum() } else { none }
+    expect row.period_days
+      == if is_extended or set.program is not none { model.period(set) } else { none }
   }
 
   for row in datasets {

@@ -19,8 +19,11 @@ pub data Report {
 pub data SetRow {
   set: Name,
   team: Name,
-  completed: time.Date?,    // none while it's unfinished
-  access_ends: time.Date?,  // none until its outer limit starts, unless it has no period
+  program: Name? = none,
+  period_days: Int? = none,    // with its extensions, and none unless it has one or a program
+  extended_days: Int? = none,  // none unless it has an extension
+  completed: time.Date?,       // none while it's unfinished
+  access_ends: time.Date?,     // none until its outer limit starts, unless it has no period
   basis: Basis?,
 }
 
@@ -68,7 +71,7 @@ pub fn Report.of(archive: Archive) -> Report {
     if delivered_on(archive, name, attempt) is not none { lists(result.datasets, name, attempt) }
   }
 
-  // So is every set, with the days that it was completed and that its access ends.
+  // So is every set, with its period, and the days that it was completed and that its access ends.
   claim result.today.day_number() == archive.today
   claim result.sets.map(row => row.set) == archive.sets.keys()
   claim every row in result.sets { is_true_of_set(archive, row) }
@@ -185,6 +188,11 @@ spec fn is_true_of_set(archive: Archive, row: SetRow) -> Bool {
   set = archive.sets.get(row.set) else return false
   has_no_end = set.started is none and not set.has_no_period()
   row.team == set.team
+    and row.program == set.program?.name
+    and (row.period_days is none) == (set.program is none and set.extended == 0)
+    and (if row.period_days is some(days) { days == set.period(archive.policy) })
+    and (row.extended_days is none) == (set.extended == 0)
+    and (if row.extended_days is some(days) { days == set.extended })
     and row.completed?.day_number()
       == (if has_come(set.completion, archive.today) { set.completion } else { none })
     and (row.access_ends is none) == has_no_end
@@ -201,9 +209,17 @@ fn set_row(archive: Archive, name: Name, set: LinkedSet) -> SetRow {
   claim if archive.sets.get(name) == set { is_true_of_set(archive, result) }
 
   term = set.term(archive.policy)
+  is_extended = set.extended > 0
   SetRow {
     set: name,
     team: set.team,
+    program: set.program?.name,
+    period_days: if set.program is not none or is_extended {
+      set.period_days(archive.policy)
+    } else {
+      none
+    },
+    extended_days: if is_extended { set.extended } else { none },
     completed: if set.completion is some(day) and day <= archive.today {
       date_of(day)
     } else {

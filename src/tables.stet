@@ -12,6 +12,7 @@ pub fn render(replay: Replay) -> Text {
 
   "As of {report.today}\n"
     + section("Sets", ["set", "team", "completed", "access ends", "by"], report.sets.map(set_cells))
+    + periods_section(report.sets)
     + section(
       "Outstanding repeats",
       ["observation", "attempt", "cause", "status", "owed to"],
@@ -29,6 +30,18 @@ pub fn render(replay: Replay) -> Text {
 fn section(title: Str, header: List<Text>, rows: List<List<Text>>) -> Text {
   if rows.is_empty() { return "\n{title}: none\n" }
   "\n{title}\n" + unicode.format_table([header] + rows, [])
+}
+
+// Lists just the sets that have a program or an extension, and is left out if there are none.
+fn periods_section(sets: [SetRow]) -> Text {
+  rows = sets.filter_map(period_cells)
+  if rows.is_empty() { return "" }
+  section("Periods", ["set", "program", "days", "of which extended"], rows)
+}
+
+fn period_cells(row: SetRow) -> List<Text>? {
+  days = try row.period_days
+  [row.set, row.program else "", "{days}", "{row.extended_days else 0}"]
 }
 
 fn set_cells(row: SetRow) -> List<Text> {

@@ -3,7 +3,9 @@ import embargo { Archive, Name, Sharing }
 import random
 import server/scenarios { CommandResult, run_command, start_command, write_file }
 import ./days { date_of }
-import ./helpers { delivery, failure, link, request_repeat, short_policy, waive_access }
+import ./helpers {
+  delivery, extend_access, failure, link, request_repeat, short_policy, waive_access,
+}
 
 const demo_policy: Str = embed "../demo/policy.json"
 const demo_history: Str = embed "../demo/history.jsonl"
@@ -342,14 +344,20 @@ test "a last report that can't be read exits with 2" with scenarios {
 // Draws events for two sets that share y. Some of them won't fit the history.
 fn random_events(edit rng: random.Rng) -> List<Event> {
   names: List<Name> = ["x", "y", "z"]
-  var events: List<Event> = [link(0, "a", "red", ["x", "y"]), link(0, "b", "blue", ["y", "z"])]
+  programs: List<Name?> = [none, none, "survey", "small", "large"]
+  var events: List<Event> = [
+    link(0, "a", "red", ["x", "y"]),
+    link(0, "b", "blue", ["y", "z"], programs[rng.below(programs.size)]),
+  ]
+
   for day in 0..30 {
     set: Name = if rng.below(2) == 0 { "a" } else { "b" }
     observation = names[rng.below(3)]
-    events.push(match rng.below(20) {
+    events.push(match rng.below(23) {
       0..=9 => delivery(day, observation, 1 + rng.below(2))
       10..=13 => failure(day, observation, "guide_star")
       14..=18 => request_repeat(day, set, observation)
+      19..=21 => extend_access(day, set, 1 + rng.below(5))
       else => waive_access(day, set)
     })
   }
@@ -361,7 +369,12 @@ fn random_events(edit rng: random.Rng) -> List<Event> {
 // lost lines and another day. Returns the arguments of a run on them.
 fn random_run(edit rng: random.Rng, events: [Event]) -> Text {
   sharing = Sharing.all[rng.below(2)]
-  policy = Policy { ..short_policy(sharing), exclusive_days: 5 * rng.below(3) }
+  policy = Policy {
+    ..short_policy(sharing),
+    exclusive_days: 5 * rng.below(3),
+    extension_days: 5 * rng.below(3),
+  }
+
   var archive = Archive.new(policy), history = ""
   for event in events {
     if rng.below(10) == 0 { continue }
@@ -665,6 +678,134 @@ test "extensions add up to the allowance, until the day that access ends" with s
         2025-07-31  c asks for 200 more days  its access has already ended
 
         """,
+    }
+  })
+}
+
+test "a reopened set can be extended, but not a waived one or a survey" with scenarios {
+  history = [
+    line("2024-01-01", "link", `"set":"a","team":"red","observations":["m31"],"program":"small"`),
+    line(
+      "2024-01-01",
+      "link",
+      `"set":"b","team":"blue","observations":["m32","m33"],"program":"large"`,
+    ),
+    line("2024-01-01", "link", `"set":"c","team":"green","observations":["m34"]`),
+    line(
+      "2024-01-01",
+      "link",
+      `"set":"wide","team":"green","observations":["f1"],"program":"survey"`,
+    ),
+    line("2024-02-01", "delivery", `"observation":"m31"`),
+    line("2024-02-01", "delivery", `"observation":"m32"`),
+    line("2024-03-01", "waive_access", `"set":"c"`),
+    line("2024-03-01", "extend_access", `"set":"c","days":10`),
+    line("2024-03-01", "extend_access", `"set":"wide","days":10`),
+    line("2024-06-01", "delivery", `"observation":"m33"`),
+    line("2024-07-01", "extend_access", `"set":"b","days":120`),
+    line("2024-09-01", "failure", `"observation":"m31","cause":"guide_star"`),
+    line("2024-09-02", "request_repeat", `"set":"a","observation":"m31"`),
+    line("2024-09-03", "extend_access", `"set":"a","days":60`),
+    line("2024-12-01", "delivery", `"observation":"m31","attempt":2`),
+  ]
+
+  expected = `{"report":{"today":"2025-01-09","sets":[{"set":"a","team":"red",`
+    + `"program":"small","period_days":240,"extended_days":60,"completed":"2024-12-01",`
+    + `"access_ends":"2025-07-29","basis":"period"},{"set":"b","team":"blue",`
+    + `"program":"large","period_days":660,"extended_days":120,`
+    + `"completed":"2024-06-01","access_ends":"2026-01-31","basis":"outer_limit"},`
+    + `{"set":"c","team":"green"},{"set":"wide","team":"green","program":"survey",`
+    + `"period_days":0,"access_ends":"2024-01-01","basis":"no_period"}],"repeats":[],`
+    + `"datasets":[{"observation":"m31","attempt":1,"has_failed":true,`
+    + `"delivered":"2024-02-01","release":"2024-07-30","readers":"everyone"},`
+    + `{"observation":"m31","attempt":2,"has_failed":false,"delivered":"2024-12-01",`
+    + `"release":"2025-07-29","readers":{"teams":["red"]}},{"observation":"m32",`
+    + `"attempt":1,"has_failed":false,"delivered":"2024-02-01","release":"2026-01-31",`
+    + `"readers":{"teams":["blue"]}},{"observation":"m33","attempt":1,`
+    + `"has_failed":false,"delivered":"2024-06-01","release":"2026-01-31",`
+    + `"readers":{"teams":["blue"]}}]},"declined":[{"date":"2024-03-01",`
+    + `"action":{"type":"extend_access","set":"c","days":10},"reason":"access_ended"},`
+    + `{"date":"2024-03-01","action":{"type":"extend_access","set":"wide","days":10},`
+    + `"reason":"access_ended"}]}`
+  with_tool(() => {
+    expect run_with(program_policy, history, "--today 2025-01-09 --json")
+      == CommandResult { stdout: expected + "\n" }
+  })
+}
+
+test "a misspelled program stops the replay" with scenarios {
+  history = [
+    line("2025-01-01", "link", `"set":"a","team":"red","observations":["m31"],"program":"smal"`),
+  ]
+
+  with_tool(() => {
+    expect run_with(program_policy, history, "--today 2025-06-01")
+      == complaint("line 1: the policy doesn't list the program smal")
+  })
+}
+
+test "a policy in the old form allows no extension, and gets no table of periods" with scenarios {
+  policy = program_policy.cut_text(`,"programs"`).0 + "}"
+  history = [
+    line("2025-01-01", "link", `"set":"a","team":"red","observations":["m31"]`),
+    line("2025-02-01", "delivery", `"observation":"m31"`),
+    line("2025-03-01", "extend_access", `"set":"a","days":1`),
+  ]
+
+  with_tool(() => {
+    expect run_with(policy, history, "--today 2025-06-01") == CommandResult {
+      stdout: """
+        As of 2025-06-01
+
+        Sets
+        set  team  completed   access ends  by
+        a    red   2025-02-01  2026-02-01   period
+
+        Outstanding repeats: none
+
+        Datasets
+        observation  attempt  quality  delivered   release     readers
+        m31          1        good     2025-02-01  2026-02-01  only red
+
+        Declined events
+        date        event                  reason
+        2025-03-01  a asks for 1 more day  that's more than the policy allows
+
+        """,
+    }
+  })
+}
+
+test "an extension that's entered late can't make public data private" with scenarios {
+  history: List<Text> = [
+    line("2025-01-01", "link", `"set":"a","team":"red","observations":["m31"],"program":"small"`),
+    line(
+      "2025-01-01",
+      "link",
+      `"set":"wide","team":"green","observations":["f1"],"program":"survey"`,
+    ),
+    line("2025-02-01", "delivery", `"observation":"m31"`),
+    line("2025-03-01", "extend_access", `"set":"a","days":10`),
+    line("2025-03-02", "extend_access", `"set":"a","days":500`),
+    line("2025-08-09", "extend_access", `"set":"a","days":30`),
+  ]
+
+  last = `{"report":{"today":"2025-08-11","sets":[{"set":"a","team":"red",`
+    + `"program":"small","period_days":190,"extended_days":10,"completed":"2025-02-01",`
+    + `"access_ends":"2025-08-10","basis":"period"},{"set":"wide","team":"green",`
+    + `"program":"survey","period_days":0,"access_ends":"2025-01-01",`
+    + `"basis":"no_period"}],"repeats":[],"datasets":[{"observation":"m31","attempt":1,`
+    + `"has_failed":false,"delivered":"2025-02-01","release":"2025-08-10",`
+    + `"readers":"everyone"}]},"declined":[{"date":"2025-03-02",`
+    + `"action":{"type":"extend_access","set":"a","days":500},`
+    + `"reason":"over_allowance"}]}`
+  flags = "--today 2025-08-12 --last-report last"
+  with_tool(() => {
+    write_file("last", last + "\n")
+    expect run_with(program_policy, history[..5], flags).exit_code == 0
+    expect run_with(program_policy, history, flags) == CommandResult {
+      exit_code: 1,
+      stderr: refusal(["m31 attempt 1"]).stderr.replace("2027-01-05", "2025-08-11"),
     }
   })
 }

@@ -8,5 +8,10 @@
 {"date":"2026-03-01","type":"delivery","observation":"crab"}
 {"date":"2026-03-05","type":"failure","observation":"crab","cause":"wrong_target"}
 {"date":"2026-03-09","type":"request_repeat","set":"pulsars","observation":"crab"}
+{"date":"2026-05-01","type":"link","set":"comets","team":"herschel","observations":["encke"],"program":"small"}
+{"date":"2026-05-01","type":"link","set":"deep","team":"zwicky","observations":["north","south"],"program":"survey"}
+{"date":"2026-06-15","type":"delivery","observation":"encke"}
+{"date":"2026-09-01","type":"delivery","observation":"north"}
+{"date":"2026-11-01","type":"extend_access","set":"comets","days":60}
 {"date":"2026-11-20","type":"failure","observation":"vela","cause":"safe_mode"}
 {"date":"2026-12-01","type":"waive_access","set":"pulsars"}

@@ -55,3 +55,23 @@ code=0
 [ "$code" = 1 ] && [ ! -s checked ] || { echo "expected a refusal, but got code $code"; exit 1; }
 expect_lines 165000 '^  o[0-9]* attempt [12]$'
 expect_lines 1 '^To go on, date a late event no earlier than 2026-04-01'
+
+# The same history with programs: sets 0 to 49 are small and get 30 more days, one at a time, and
+# sets 150 to 199 are surveys.
+sed 's/}}$/}, "programs": {"small": 180, "survey": 0}, "extension_days": 30}/' policy.json \
+  > programs.json
+sed -E -e '1,50s/}$/,"program":"small"}/' -e '151,200s/}$/,"program":"survey"}/' history.jsonl \
+  > extended.jsonl
+awk 'BEGIN {
+  for (n = 0; n < 50 * 31; n++) {
+    print "{\"date\":\"2025-05-01\",\"type\":\"extend_access\",\"set\":\"s" n % 50 "\",\"days\":1}"
+  }
+}' >> extended.jsonl
+
+"$PROGRAM" programs.json extended.jsonl --today 2026-04-01 --last-report last.json > report
+expect_lines 50 'small  *210  *30$'
+expect_lines 50 "1 more day  *that's more than the policy allows$"
+expect_lines 50 'unfinished  2025-01-01 *no period$'
+expect_lines 55000 '2025-10-28  everyone$'
+expect_lines 50000 '2025-02-01  2025-02-01  everyone$'
+expect_lines 110001 '2026-04-01  everyone$'

@@ -76,6 +76,36 @@ test "a report can be checked against one that was saved" {
     and withdrawal == embargo.Withdrawal { datasets: last.datasets }
 }
 
+test "a set can have a program, and be extended" {
+  policy = embargo.Policy {
+    ..short_policy(),
+    programs: Map.of_pairs([("survey", 0), ("small", 4)]),
+    extension_days: 3,
+  }
+
+  days: embargo.ExtraDays = 2
+  actions: List<embargo.Action> = [
+    :link(embargo.Link { set: "a", team: "red", observations: ["x"], program: "small" }),
+    :link(embargo.Link { set: "b", team: "blue", observations: ["x"], program: "survey" }),
+    :delivery(embargo.Delivery { observation: "x" }),
+    :extend_access(embargo.Extension { set: "a", days }),
+    :extend_access(embargo.Extension { set: "a", days }),
+    :extend_access(embargo.Extension { set: "b", days }),
+  ]
+
+  events = actions.map(action => embargo.Event { date: day(1), action })
+  replayed = embargo.replay(policy, events, day(2))
+  (small, survey) = (replayed.report.sets[0], replayed.report.sets[1])
+  expect small.program == "small" and small.period_days == 6 and small.extended_days == 2
+  expect survey.basis == embargo.Basis.no_period and replayed.report.datasets[0].release == day(7)
+  expect replayed.declined.map(event => event.reason)
+    == [embargo.Declined.over_allowance, embargo.Declined.access_ended]
+  expect embargo.replay(short_policy(), events, day(2)) fails embargo.BadEvent {
+    position: 0,
+    problem: :unknown_program("small"),
+  }
+}
+
 test "an archive follows events as they come" {
   var archive = embargo.Archive.new(short_policy())
   for event in history() { _ = archive.record(event) }

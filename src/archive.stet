@@ -13,17 +13,17 @@ import ./linked_set { LinkedSet, Program }
 import ./observation { Attempt, Declined, Failure, Observation }
 import ./outer_limits {
   all_started_with_data, are_within_limits, deadlines_are_limits, had_unreleased_data,
-  reaches_a_limit, start_limits,
+  reaches_a_limit, start_limits, with_limit,
 }
 import ./policy { Name, Policy }
 import ./recording {
-  effect_loses_no_repeat, fits, has_effect, has_open_repeat, has_the_attempts, has_the_limits,
-  has_the_periods, has_the_sets, has_the_waivers, is_in_calendar, is_owed, is_private,
-  loses_no_repeat, names_fit, took_effect,
+  effect_loses_no_repeat, fits, has_effect, has_no_access, has_open_repeat, has_the_attempts,
+  has_the_limits, has_the_periods, has_the_sets, has_the_waivers, is_in_calendar, is_owed,
+  is_private, loses_no_repeat, names_fit, took_effect,
 }
 import ./schedule {
-  Observations, Sets, are_joined, is_completion, is_scheduled, other_sets_move_nothing,
-  releases_only_due,
+  Observations, Sets, are_joined, delays_at_most, is_completion, is_scheduled,
+  longer_periods_delay_little, other_sets_move_nothing, releases_only_due,
 }
 
 pub type Archive {
@@ -72,6 +72,12 @@ pub type Archive {
           and dataset.deadline <= dataset.delivered + @policy.outer_limit_days
       }
     }
+  }
+
+  // A set's extensions never add up to more than the policy allows, and one with no period gets
+  // none.
+  claim every _, set in @sets {
+    set.extended <= @policy.extension_days and if set.has_no_period() { set.extended == 0 }
   }
 
   // An observation knows exactly which sets include it, so the claims above miss none.
@@ -161,6 +167,17 @@ pub fn Archive.record(edit self, event: Event) -> Declined? fails Problem {
   // No other team can waive it, or take it away by any other event.
   claim if succeeds { loses_no_repeat(old self, self, event.action) } by {
     effect_loses_no_repeat(old self, self, event.action)
+  }
+
+  // An extension brings no release forward, and delays none by more than its days.
+  claim if event.action is :extend_access(asked) {
+    delays_at_most(old @observations, @observations, asked.days)
+  }
+
+  // One that's declined gets the first reason that applies.
+  claim if succeeds and event.action is :extend_access(asked) and result is some(reason) {
+    reason
+      == if has_no_access(old self, asked.set, @today) { :access_ended } else { :over_allowance }
   }
 
   // No data is released before its sets' access allows.
@@ -327,20 +344,29 @@ fn Archive.deliver(edit self, delivery: Delivery) -> Declined? {
   if observation.attempts[at].dataset is not none { return :already_delivered }
 
   deadline = start_limits(edit @sets, observation, @policy, @today)
-  spec started = @sets
   observation.deliver(at, Dataset.new(@today, deadline))
-  prove are_within_limits(@sets, @observations, @policy)
-  proof other_sets_move_nothing(old @sets, @sets, @observations, @policy, @today)
-  schedule.update(edit @sets, edit @observations, delivery.observation, @policy, @today)
-  proof growth_undoes_nothing(old @sets, old @observations, @sets, @observations, @policy, @today)
-  proof growth_undoes_nothing(started, old @observations, @sets, @observations, @policy, @today)
-  spec delivered = @observations[delivery.observation]
-  prove delivered.attempts[at].dataset?.delivered == @today
-  prove every set, _ in delivered.sets {
+  spec started = @sets
+  spec arrived = @observations
+
+  // The limits hold as soon as the dataset is here, and moving releases doesn't disturb them.
+  proof delivery_keeps_limits(
+    old @sets,
+    old @observations,
+    @sets,
+    @observations,
+    delivery,
+    @policy,
+    @today,
+  )
+  prove observation.had_unreleased_data(@today)
+  prove every set, _ in observation.sets {
     had_unreleased_data(@sets[set].observations, @observations, @today)
   }
 
-  prove reaches_a_limit(delivered, @sets, @policy, max(deadline, @today))
+  proof other_sets_move_nothing(old @sets, @sets, @observations, @policy, @today)
+  schedule.update(edit @sets, edit @observations, delivery.observation, @policy, @today)
+  proof growth_undoes_nothing(old @sets, old @observations, @sets, @observations, @policy, @today)
+  proof growth_undoes_nothing(started, arrived, @sets, @observations, @policy, @today)
   none
 }
 
@@ -411,6 +437,15 @@ fn Archive.extend_access(edit self, extension: Extension) -> Declined? {
   claim (result is none) == has_effect(old self, :extend_access(extension), @today)
   claim if result is none { took_effect(old self, self, :extend_access(extension)) }
   claim if result is not none { identical(self, old self) }
+  claim delays_at_most(old @observations, @observations, extension.days)
+  claim if result is some(reason) {
+    reason
+      == if has_no_access(old self, extension.set, @today) {
+        :access_ended
+      } else {
+        :over_allowance
+      }
+  }
 
   edit set = @sets[extension.set]
   if set.waived is not none { return :access_ended }
@@ -419,7 +454,18 @@ fn Archive.extend_access(edit self, extension: Extension) -> Declined? {
 
   set.extended += extension.days
   names = Set.of(set.observations)
+  proof other_sets_move_nothing(old @sets, @sets, @observations, @policy, @today)
   schedule.reschedule(@sets, edit @observations, names, @policy, @today)
+  proof growth_undoes_nothing(old @sets, old @observations, @sets, @observations, @policy, @today)
+  proof longer_periods_delay_little(
+    old @sets,
+    old @observations,
+    @sets,
+    @observations,
+    extension.days,
+    @policy,
+    @today,
+  )
   none
 }
 

@@ -104,3 +104,26 @@ pub proof fn release_is_first_allowed_day(
 
   due_is_fair(archive, name, at, dataset)
 }
+
+// A set with no period holds nothing back. If its data is private, that's under `latest`, and for
+// another set that does have a period.
+pub proof fn no_period_holds_nothing_back(
+  archive: Archive,
+  name: Name,
+  at: Size,
+  dataset: Dataset,
+) {
+  require archive.observations.has(name)
+  require archive.observations[name].attempts.get(at)?.dataset == dataset
+  require dataset.release > archive.today
+
+  spec members = archive.observations[name].sets
+
+  claim any set, _ in members { not archive.sets[set].has_no_period() }
+  claim if archive.policy.shared_release is :earliest {
+    every set, _ in members { not archive.sets[set].has_no_period() }
+  }
+
+  release_is_first_allowed_day(archive, name, at, dataset)
+  prove not may_publish(archive, archive.observations[name], archive.today)
+}

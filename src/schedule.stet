@@ -88,6 +88,18 @@ pub spec fn releases_only_due(
   }
 }
 
+// Every dataset is still here, and is released on the day that it was to be, or up to `days` later.
+pub spec fn delays_at_most(was: Observations, now: Observations, days: Int) -> Bool {
+  every name, observation in was {
+    every at, attempt in observation.attempts {
+      if attempt.dataset is some(before) {
+        now.get(name)?.attempts.get(at)?.dataset is some(after)
+          and before.release <= after.release <= before.release + days
+      }
+    }
+  }
+}
+
 // Brings up to date everything that depends on an observation that has changed.
 pub fn update(
   edit sets: Sets,
@@ -211,6 +223,45 @@ pub proof fn other_sets_move_nothing(
         and (every name, _ in observation.sets { now.get(name) == was.get(name) }) {
       is_scheduled(observation, now, policy, today)
     }
+  }
+}
+
+// If no set's period grows by more than `days`, no release is delayed by more.
+pub proof fn longer_periods_delay_little(
+  old_sets: Sets,
+  was: Observations,
+  sets: Sets,
+  now: Observations,
+  days: Int,
+  policy: Policy,
+  today: Day,
+) {
+  require days >= 0, only_periods_grew(old_sets, sets, days), only_releases_moved(was, now, today)
+  require every _, observation in was { is_scheduled(observation, old_sets, policy, today) }
+  require every _, observation in now { is_scheduled(observation, sets, policy, today) }
+  require releases_only_due(was, now, sets, policy, today)
+
+  claim delays_at_most(was, now, days)
+
+  prove every _, observation in was {
+    every day: Int, later: Int {
+      (if day <= later and is_due(observation.sets, sets, policy, day) {
+        is_due(observation.sets, old_sets, policy, later)
+      })
+        and if day + days <= later and is_due(observation.sets, old_sets, policy, day) {
+          is_due(observation.sets, sets, policy, later)
+        }
+    }
+  }
+}
+
+spec fn only_periods_grew(was: Sets, now: Sets, days: Int) -> Bool {
+  every name: Name {
+    now.has(name) == was.has(name)
+      and if was.has(name) {
+        now[name] == LinkedSet { ..was[name], extended: now[name].extended }
+          and was[name].extended <= now[name].extended <= was[name].extended + days
+      }
   }
 }
 

@@ -30,6 +30,47 @@ proof fn new_set_keeps_limits(
   claim are_within_limits(sets, now, policy)
 }
 
+// A delivery starts the limits of its sets, and its deadline is the first of them.
+proof fn delivery_keeps_limits(
+  old_sets: Sets,
+  was: Observations,
+  sets: Sets,
+  now: Observations,
+  delivery: Delivery,
+  policy: Policy,
+  today: Day,
+) {
+  require are_within_limits(old_sets, was, policy), deadlines_are_limits(old_sets, was, policy)
+  require every _, set in old_sets {
+    if set.started is some(day) { day <= today }
+  }
+
+  require was.has(delivery.observation), now.has(delivery.observation)
+  require every name: Name {
+    name == delivery.observation or identical(now.get(name), was.get(name))
+  }
+
+  require identical(now[delivery.observation].sets, was[delivery.observation].sets)
+  require every name: Name {
+    sets.get(name)
+      == with_limit(old_sets.get(name), was[delivery.observation].sets.has(name), today)
+  }
+
+  require every at, attempt in now[delivery.observation].attempts {
+    if attempt.dataset is some(dataset) {
+      was[delivery.observation].attempts.get(at)?.dataset == dataset
+        or (dataset.delivered == today
+          and reaches_a_limit(was[delivery.observation], sets, policy, dataset.deadline)
+          and every name, _ in was[delivery.observation].sets {
+            sets.get(name)?.started is some(day)
+              and dataset.deadline <= max(today, day + policy.outer_limit_days)
+          })
+    }
+  }
+
+  claim are_within_limits(sets, now, policy) and deadlines_are_limits(sets, now, policy)
+}
+
 // No delivery is forgotten, no release moves into the past, no set leaves an observation, and no
 // limit starts again.
 spec fn has_grown(

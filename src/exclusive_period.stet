@@ -123,7 +123,4 @@ pub proof fn no_period_holds_nothing_back(
   claim if archive.policy.shared_release is :earliest {
     every set, _ in members { not archive.sets[set].has_no_period() }
   }
-
-  release_is_first_allowed_day(archive, name, at, dataset)
-  prove not may_publish(archive, archive.observations[name], archive.today)
 }

@@ -14,25 +14,27 @@ refused. It's 2 for a wrong command line or a file that can't be read, 3 if outp
 if its pipe was closed.
 
 ## The policy
-[demo/policy.json](demo/policy.json) is an example. Every field is required.
+[demo/policy.json](demo/policy.json) is an example. Every field but the last two is required.
 
 | Field | Meaning |
 |-|-|
-| `exclusive_days` | A set's data is public this many days after the set is complete. |
+| `exclusive_days` | The period of a set with no program. A set's data is public this many days after the set is complete. |
 | `outer_limit_days` | Complete or not, it's public this many days after the set's outer limit starts. |
 | `request_days` | A repeat can be requested up to and including this many days after a failure. |
 | `shared_release` | Whether data in several sets follows the `earliest` or the `latest` of their dates. Each set's outer limit applies either way. |
 | `earns_repeat` | Every cause of failure, and whether it qualifies for a repeat. |
+| `programs` | Each program's period, from 0 to `outer_limit_days`, as in `{"survey": 0, "small": 180}`. It replaces `exclusive_days` for the program's sets. |
+| `extension_days` | The most that one set's extensions may add up to. It's 0 if it's left out. |
 
 A set's outer limit starts on the day that it's linked, if any of its data is private just before the
 link. Otherwise it starts with the next delivery to any of its observations, so data that's already
-public uses up none of it. Until then the set has no end of access: the table says "not started", and
-JSON leaves out `access_ends` and `basis`.
+public uses up none of it. Until then the set has no end of access, unless its program has 0 days: the
+table says "not started", and JSON leaves out `access_ends` and `basis`.
 
 **The outer limit can leave a team with no exclusive period at all.** A set's limit binds every
 dataset that the set includes, even a repeat that it waived or that came late. So data that arrives
 after the limit is public at once, whoever caused the delay. If the observation is shared, that's so
-for the other teams too, even when the set whose limit has passed finished long ago.
+for the other teams too, even when the set whose limit has passed finished long ago, or is a survey.
 
 ## The history
 Each line is a JSON event with a `date` and a `type`, as in [demo/history.jsonl](demo/history.jsonl).
@@ -41,12 +43,13 @@ after `--today` are checked only for their form and order.
 
 | `type` | Fields | Meaning |
 |-|-|-|
-| `link` | `set`, `team`, `observations` | Declares a set. An observation in several sets is shared. |
+| `link` | `set`, `team`, `observations`, and perhaps `program` | Declares a set. An observation in several sets is shared. |
 | `delivery` | `observation`, `attempt` | The attempt's dataset has arrived. |
 | `failure` | `observation`, `attempt`, `cause` | The attempt failed, with or without data. |
 | `request_repeat` | `set`, `observation` | Asks for another attempt, for every set that shares it. |
 | `waive_repeat` | `set`, `observation` | The set gives up further attempts. |
 | `waive_access` | `set` | The set gives up its exclusive access. |
+| `extend_access` | `set`, `days` | Adds 1 or more days to the set's period. |
 
 `attempt` is 1 if it's left out, and the first repeat is 2. An event that has no effect, such as a late
 request, is listed as declined. One that doesn't fit, such as an unknown name, stops the replay.
@@ -56,10 +59,28 @@ can differ from its set's `access ends`, if it's shared or was public before the
 
 [NOTES.md](NOTES.md) has the finer rules, and says what to do if an older version's report is refused.
 
+## Programs and extensions
+**A program of 0 days, such as a survey, gives no exclusive access.** Its set holds nothing back, even
+while it's unfinished: its access ends on the day of its link, by `no_period`. So under `earliest`, its
+link publishes any private data that it includes. Its completion, repeats, readers and outer limit
+work as any set's do. A set with no program waits until it's complete, even if `exclusive_days` is 0.
+
+An extension lasts for good. It can come before the set has data, and it counts again whenever the
+period restarts. It moves only private data, and never an outer limit, which still ends the access.
+It's declined whole, and uses up nothing, for the first of these that applies:
+- `access_ended`: the set has waived its access, or its access ends on that day or earlier. A set
+  that has been reopened can be extended again.
+- `over_allowance`: the set's total would pass `extension_days`.
+
+The table "Periods" lists the sets that have a program or an extension, and is left out if there are
+none. In JSON such a set has `period_days`, which includes its extensions. It also has `program` and
+`extended_days`, where they apply.
+
 ## Keeping public data public
 The command writes no file, so a late entry or a change of policy could make a run call data private
 that an earlier run published. To prevent that, give it `--last-report FILE`, where FILE is what the
-earlier run printed with `--json`. **Without the option, nothing of this is checked.**
+earlier run printed with `--json`, in this version or an older one. **Without the option, nothing of
+this is checked.**
 
 If a dataset that's public in FILE would be private or missing, the run is refused. It exits with 1,
 prints no report, and names each such dataset on standard error. To go on, date the late event no
@@ -103,8 +124,8 @@ fn main() {
 A history of 200,000 observations in sets of 1,000 takes about 1 s and 180 MB. An event can cost as
 much as the size of its sets, plus a look at each set that shares one of their private observations.
 So one set of 20,000 that's delivered in reverse order takes about 4 s, and 20,000 sets that are
-completed one by one, while they all share five private observations, take about 20 s. A last report
-can be of any size that fits in memory, and checking it adds little time.
+completed or extended one by one, while they all share five private observations, take 20 to 40 s. A
+last report can be of any size that fits in memory, and checking it adds little time.
 
 ## What's proved
 These hold under any policy and any events, for every call that returns. The numbers are those of the
@@ -121,21 +142,29 @@ rules in [NOTES.md](NOTES.md), and `stet prove --list-claims` prints the claims 
   later. A set with private data always has its limit running (2).
 - A set's limit starts just when it links private data, or else with its next delivery, and never
   moves. Data that was public before the link doesn't start it (8).
+- A set's period is the days of the program that its link named, or else `exclusive_days`, plus the
+  extensions that it has been granted.
 - A set is complete from the first day that it has nothing more to wait for. Once its limit has
   started, its access ends at the first of its period's end, its outer limit and its waiver.
+- But if its program has 0 days, its access ends on the day of its link. Its data is then private only
+  under `latest`, and only if it's shared with a set that isn't in such a program.
 - No dataset is released early (5). A private one's release date is the first day on which one of its
   sets has reached its outer limit, or on which access has ended for all of its sets under `latest`,
   or for one under `earliest`. Neither an event nor the passing of time publishes it any sooner.
-- However it's shared, no dataset becomes public less than `exclusive_days` after its delivery, unless
-  one of its sets has waived its access or reached its outer limit.
+- Under `latest`, a dataset is private from its delivery for the whole period of each of its sets that
+  hasn't waived its access. Under `earliest`, it's private for the shortest of their periods, unless
+  one has waived. Only an outer limit of one of its sets cuts either short (5).
+- An extension brings no release forward, and delays none by more than its days. A set's extensions
+  never add up to more than `extension_days` (9).
 - `may_read` is true exactly for a dataset that's public or is in one of the team's sets (4).
 
 **Events and repeats,** for `Archive.record`
 - It refuses just the events that are backdated, are too near the year 9999, or name something
   wrongly. A refused event changes nothing, and a declined one changes no set or observation (7).
 - It declines just a second delivery, failure report or waiver, a request or waiver of a repeat that
-  isn't owed to the set, and a request for one that's already open. Any other event records the fact
-  that it names, and no other delivery, failure, attempt, waiver or link.
+  isn't owed to the set, a request for one that's already open, and an extension for one of the two
+  reasons above, of which it gives the first. Any other event records the fact that it names, and no
+  other delivery, failure, attempt, waiver, extension or link.
 - An observation has at most one open repeat, and every repeat follows a failure whose cause
   qualifies (3).
 - If a set asks in time for a repeat that it has earned and hasn't waived, that repeat is then open,
@@ -148,6 +177,7 @@ rules in [NOTES.md](NOTES.md), and `stet prove --list-claims` prints the claims 
 - It lists every dataset once, with its dates. Each says "everyone" exactly from its release date, and
   until then names all the teams whose sets include it, and no others.
 - It lists every set, with its team, the day that it was completed, and when and why its access ends.
+  It gives the program, period and extended days of just the sets that they apply to.
 - `replay` returns that report for the day asked, of an `Archive` that has recorded each event up to
   that day. It fails only at an event that's out of order, or that the `Archive` refuses.
 - What one replay reports as public, a replay for the same or a later day does too, with the same
@@ -162,8 +192,9 @@ rules in [NOTES.md](NOTES.md), and `stet prove --list-claims` prints the claims 
   printing tables, JSON or a refusal, and the exit codes. These have example tests. `--last-report` is
   also tried on random pairs of runs, and random reports are written and read back.
 - **Some details of its answer:** the list of declined events, the reason that's given for a refused
-  or declined event, the order of repeats and datasets, that no team or set is named twice in one
-  list, and which reason is shown when two end a set's access on the same day.
+  event or for a declined one that isn't an extension, the order of repeats and datasets, that no team
+  or set is named twice in one list, and which reason is shown when two end a set's access on the
+  same day.
 
 It isn't proved that a call never panics. Lookups by name and date arithmetic are checked at run time.
 Nothing checks that the last report is the latest one, or that nobody has edited it.

@@ -278,7 +278,11 @@ fn Archive.link(edit self, link: Link) {
     @today,
   )
   proof other_sets_move_nothing(old @sets, @sets, @observations, @policy, @today)
+  spec joined = @observations
   schedule.reschedule(@sets, edit @observations, Set.of(link.observations), @policy, @today)
+
+  // Data that was public before a set's link still is, and no deadline has moved.
+  proof releases_keep_limits(@sets, joined, @observations, @policy, @today)
   proof growth_undoes_nothing(old @sets, old @observations, @sets, @observations, @policy, @today)
   prove every name, observation in @observations {
     not (old @observations).has(name)

@@ -71,6 +71,19 @@ proof fn delivery_keeps_limits(
   claim are_within_limits(sets, now, policy) and deadlines_are_limits(sets, now, policy)
 }
 
+proof fn releases_keep_limits(
+  sets: Sets,
+  was: Observations,
+  now: Observations,
+  policy: Policy,
+  today: Day,
+) {
+  require are_within_limits(sets, was, policy), schedule.only_releases_moved(was, now, today)
+  require every _, set in sets { set.linked <= today }
+
+  claim are_within_limits(sets, now, policy)
+}
+
 // No delivery is forgotten, no release moves into the past, no set leaves an observation, and no
 // limit starts again.
 spec fn has_grown(

@@ -1,5 +1,11 @@
 # Notes
 
+## Open question
+- **Should a correction that earns nothing cancel a repeat that's already open?** The ticket doesn't
+  say. Leaving the repeat open under such a cause breaks rule 3, and canceling it breaks rule 6. So
+  for now that correction is declined as `repeat_already_open`, and can be entered again once the
+  repeat has been delivered or has failed. Any other answer needs one of those rules to change.
+
 ## Rules that must always hold
 1. Data that has become public never becomes private again. Given its last report, the command never
    shows as private, or leaves out, a dataset that that report showed as public.
@@ -28,6 +34,10 @@
 8. Data that was public before I linked it uses up none of my outer limit.
 9. When it's granted, an extension brings no release forward, and delays none by more than its days.
    A set's extensions never add up to more than `extension_days`.
+10. When a correction earns my team a repeat, we get the whole of `request_days` to ask for it, unless
+    the cause is corrected again.
+11. A correction never shortens a period that has already begun. A period begins when its set is
+    complete.
 
 ## Other rules
 - The outer limit binds a finished set too, so one that finishes late gets only what's left of it.
@@ -50,15 +60,21 @@
 - A set is complete once each of its observations has good data, has failed for a cause that earns
   nothing, or has had its repeat waived by the set or left unrequested past the last day.
 - Any delivery restarts the period of each set that includes it, even late data from a failed attempt.
-- A failure that earns no repeat doesn't restart the period of data that was already delivered.
+- A failure that earns no repeat doesn't restart the period of data that was already delivered,
+  unless its cause qualified until it was corrected.
 - Data from a failed attempt is released with the rest of its set.
 - A failure can be reported at any time. If that's after release, only the repeat's data is private.
 - A repeat that fails is judged by its own cause, with no limit on the number of attempts.
 - A repeat is still owed after the outer limit, and after a waiver of access.
 - A set can waive a repeat only while one is open or can be requested. It can still read the data if
   the repeat is made anyway, and a set that joins later is owed a repeat that's still open.
-- Of two deliveries or two failure reports for one attempt, the first stands. So a cause can't be
-  corrected, even if the wrong one costs a team its repeat.
+- Of two deliveries or two failure reports for one attempt, the first stands. Only `correct_cause`
+  changes a cause.
+- Once an attempt's repeat has been delivered or has failed, a correction of that attempt changes only
+  the name. It earns no second repeat, and takes none from a later attempt.
+- A repeat that every set has waived is still open, so its cause still has to qualify.
+- A correction gives no repeat to a set that has waived it. It does give a new time to ask to a set
+  that let an earlier one run out, if the cause earned nothing in between.
 - Data is public for a link from its release day on, including data that an earlier event on the same
   day released.
 - A delivery starts a set's outer limit even if that data is public at once. A declined one doesn't.

@@ -9,7 +9,12 @@ pub fn short_policy(shared_release: Sharing = :latest) -> Policy {
     outer_limit_days: 30,
     request_days: 5,
     shared_release,
-    earns_repeat: Map.of_pairs([("guide_star", true), ("wrong_target", false)]),
+    earns_repeat: Map.of_pairs([
+      ("guide_star", true),
+      ("safe_mode", true),
+      ("wrong_target", false),
+      ("wrong_filter", false),
+    ]),
     programs: Map.of_pairs([("survey", 0), ("small", 4), ("large", 20)]),
     extension_days: 8,
   }

@@ -3,7 +3,14 @@ import ./dataset { Dataset }
 import ./days { Day, has_come }
 import ./policy { Name, Policy }
 
-pub data Failure { day: Day, cause: Name }
+pub data Failure {
+  // The day of its report, or of the last correction that made it qualify.
+  day: Day,
+  cause: Name,
+
+  // The day that a correction made it stop qualifying. It's none again if another undoes that.
+  disqualified: Day? = none,
+}
 
 // An attempt can fail before its data arrives, after it, or with no data at all.
 pub data Attempt { dataset: Dataset? = none, failure: Failure? = none }
@@ -20,10 +27,15 @@ pub type Observation {
   // Only the last attempt can be awaited, so there's never more than one open repeat.
   claim every at in 0..@attempts.size - 1 { @attempts[at].failure is not none }
 
-// Every repeat follows a failure whose cause qualifies.
+// Every repeat follows a failure whose cause qualifies, unless the repeat is no longer open and the
+// cause has been corrected.
 pub spec fn Observation.has_only_earned_repeats(self, policy: Policy) -> Bool {
   every at in 0..@attempts.size - 1 {
-    @attempts[at].failure is some(failure) and policy.earns_repeat.get(failure.cause) == true
+    repeat = @attempts[at + 1]
+    is_over = repeat.dataset is not none or repeat.failure is not none
+    @attempts[at].failure is some(failure)
+      and (policy.earns_repeat.get(failure.cause) == true
+        or (is_over and failure.disqualified is not none))
   }
 }
 
@@ -55,6 +67,8 @@ pub table Declined    | message: Str {
   too_late            | "the time to ask for a repeat has run out"
   access_ended        | "its access has already ended"
   over_allowance      | "that's more than the policy allows"
+  no_failure          | "that attempt hasn't failed"
+  same_cause          | "that's already its cause"
 }
 
 pub fn Observation.new(set: Name) -> Observation {
@@ -91,6 +105,32 @@ pub fn Observation.report_failure(edit self, at: Size, failure: Failure) -> Decl
 
   if @attempts[at].failure is not none { return :already_failed }
   @attempts[at].failure = failure
+  none
+}
+
+// A date moves only if one of the two causes qualifies and the other doesn't.
+pub fn Observation.correct_cause(
+  edit self,
+  at: Size,
+  cause: Name,
+  policy: Policy,
+  today: Day,
+) -> Declined? {
+  require at < @attempts.size
+
+  was = @attempts[at].failure else return :no_failure
+  if cause == was.cause { return :same_cause }
+
+  // An open repeat needs a cause that qualifies, and can't be taken from the team that asked.
+  is_repeat_open = at == @attempts.size - 2 and @status(policy) is :repeat_open
+  if is_repeat_open and not policy.qualifies(cause) { return :repeat_already_open }
+
+  @attempts[at].failure = match (policy.qualifies(was.cause), policy.qualifies(cause)) {
+    (false, true) => Failure { day: today, cause }
+    (true, false) => Failure { day: was.day, cause, disqualified: today }
+    (true, true) | (false, false) => Failure { ..was, cause }
+  }
+
   none
 }
 
@@ -159,8 +199,9 @@ pub spec fn Observation.is_settled(self, set: Name, policy: Policy, day: Int) ->
 // The day that `set` gave up any further attempts.
 pub spec fn Observation.waiver(self, set: Name) -> Day? { @sets.get(set) else none }
 
-// The wait ends with the set's waiver, the last day to ask for a repeat, or else the latest
-// attempt's outcome, and never before all the data that's here had arrived.
+// The wait ends with the set's waiver, the last day to ask for a repeat, a correction that takes
+// the repeat away, or else the latest attempt's outcome, and never before all the data that's here
+// had arrived.
 spec fn are_settled(attempts: [Attempt], waiver: Day?, policy: Policy, day: Int) -> Bool {
   opaque
 
@@ -174,6 +215,10 @@ spec fn are_settled(attempts: [Attempt], waiver: Day?, policy: Policy, day: Int)
   failure = latest.failure else return latest.dataset is not none
   if policy.earns_repeat.get(failure.cause) == true {
     return day - failure.day > policy.request_days
+  }
+
+  if failure.disqualified is some(corrected) {
+    return corrected <= day or day - failure.day > policy.request_days
   }
 
   latest.dataset is not none or failure.day <= day
@@ -199,8 +244,13 @@ pub fn Observation.settled(self, set: Name, policy: Policy) -> Int? {
 fn Observation.outcome_day(self, policy: Policy) -> Int? {
   if @status(policy) is :earned_repeat(request_by) { return request_by + 1 }
 
-  // The delivery comes first, so that a failure that earns nothing can't restart the period.
+  // A correction ends the wait for a repeat, unless the time to ask had already run out.
   latest = @attempts[@attempts.size - 1]
+  if latest.failure is some(failure) and failure.disqualified is some(corrected) {
+    return min(corrected, failure.day + policy.request_days + 1)
+  }
+
+  // The delivery comes first, so that a failure that earns nothing can't restart the period.
   latest.dataset?.delivered else latest.failure?.day
 }
 

@@ -76,3 +76,59 @@ test "one set's waiver leaves the other's repeat alone" {
   expect observation.waive_repeat("b", terms, 41) == :already_waived
   expect observation.settled("b", terms) == 40
 }
+
+test "a correction that earns a repeat starts the time to ask" {
+  var observation = failed("wrong_target", delivered: each(none, 4))
+  expect observation.correct_cause(0, "guide_star", terms, 40) is none
+  expect observation.settled("a", terms) == 46
+  expect observation.request_repeat("a", terms, 46) == :too_late
+  expect observation.request_repeat("a", terms, 45) is none
+}
+
+test "a correction that earns nothing ends the wait, unless it had already ended" {
+  var observation = failed("guide_star", delivered: each(none, 4))
+  (day, settled): (Day, Int) = each((10, 10), (15, 15), (16, 16), (17, 16), (40, 16))
+  expect observation.waive_repeat("b", terms, 10) is none
+  expect observation.correct_cause(0, "wrong_target", terms, day) is none
+  expect observation.request_repeat("a", terms, day) == :cause_not_eligible
+  expect observation.settled("a", terms) == settled and observation.settled("b", terms) == 10
+
+  expect observation.correct_cause(0, "wrong_filter", terms, 50) is none
+  expect observation.settled("a", terms) == settled
+}
+
+test "a correction between causes of one kind changes only the name" {
+  (first, second): (Name, Name) =
+    each(("guide_star", "safe_mode"), ("wrong_target", "wrong_filter"))
+  delivered: Day? = each(none, 4)
+  var observation = failed(first, delivered)
+  expect observation.correct_cause(0, second, terms, each(12, 40)) is none
+  expect observation == failed(second, delivered)
+}
+
+test "a correction needs a failure, and a new cause" {
+  var awaited = Observation.new("a"), observation = failed("guide_star")
+  expect awaited.correct_cause(0, "guide_star", terms, 11) == :no_failure
+  expect observation.correct_cause(0, "guide_star", terms, 11) == :same_cause
+  expect observation == failed("guide_star")
+}
+
+test "an open repeat's cause has to qualify, until the repeat is delivered or fails" {
+  var observation = failed("guide_star")
+  _ = observation.request_repeat("a", terms, 11)
+  expect observation.correct_cause(0, "safe_mode", terms, 12) is none
+  expect observation.correct_cause(0, "wrong_target", terms, 12) == :repeat_already_open
+  expect observation.status(terms) == :repeat_open
+
+  if each(true, false) {
+    observation.deliver(1, Dataset.new(20, 99))
+  } else {
+    _ = observation.report_failure(1, Failure { day: 20, cause: "guide_star" })
+  }
+
+  (status, settled) = (observation.status(terms), observation.settled("a", terms))
+  for cause in ["wrong_target", "guide_star"] {
+    expect observation.correct_cause(0, cause, terms, 22) is none
+    expect observation.status(terms) == status and observation.settled("a", terms) == settled
+  }
+}

@@ -35,7 +35,8 @@ pub type Archive {
   // Data that has become public never becomes private again.
   claim every method { @keeps_public(old self) }
 
-  // An observation is repeated only for a cause that qualifies.
+  // An observation is repeated only for a cause that qualifies, and that stays so while the repeat
+  // is open.
   claim every _, observation in @observations { observation.has_only_earned_repeats(@policy) }
 
   // No set, finished or not, has data that's private beyond the set's outer limit, and a set with
@@ -199,6 +200,7 @@ pub fn Archive.record(edit self, event: Event) -> Declined? fails Problem {
     :waive_repeat(repeat) => @waive_repeat(repeat)
     :waive_access(waiver) => @waive_access(waiver)
     :extend_access(extension) => @extend_access(extension)
+    :correct_cause(report) => @correct_cause(report)
   }
 }
 
@@ -219,7 +221,7 @@ fn Archive.check(self, action: Action) fails Problem {
       }
     }
     :delivery(delivery) => @check_attempt(delivery.observation, delivery.attempt)
-    :failure(report) => {
+    :failure(report) | :correct_cause(report) => {
       @check_attempt(report.observation, report.attempt)
       if not @policy.earns_repeat.has(report.cause) { fail :unknown_cause(report.cause) }
     }
@@ -381,6 +383,21 @@ fn Archive.report_failure(edit self, report: FailureReport) -> Declined? {
 
   failure = Failure { day: @today, cause: report.cause }
   declined = @observations[report.observation].report_failure(report.attempt - 1, failure)
+  if declined is none {
+    schedule.update(edit @sets, edit @observations, report.observation, @policy, @today)
+    proof growth_undoes_nothing(old @sets, old @observations, @sets, @observations, @policy, @today)
+  }
+
+  declined
+}
+
+fn Archive.correct_cause(edit self, report: FailureReport) -> Declined? {
+  claim (result is none) == has_effect(old self, :correct_cause(report), @today)
+  claim if result is none { took_effect(old self, self, :correct_cause(report)) }
+  claim if result is not none { identical(self, old self) }
+
+  at = report.attempt - 1
+  declined = @observations[report.observation].correct_cause(at, report.cause, @policy, @today)
   if declined is none {
     schedule.update(edit @sets, edit @observations, report.observation, @policy, @today)
     proof growth_undoes_nothing(old @sets, old @observations, @sets, @observations, @policy, @today)

@@ -1,7 +1,8 @@
 // The period is 10 days, the outer limit is 30, and a team has 5 days to ask for a repeat. The
 // programs give 0, 4 and 20 days, and a set may be extended by 8.
 import ./helpers {
-  delivery, extend_access, failure, link, request_repeat, short_policy, waive_access, waive_repeat,
+  correct_cause, delivery, extend_access, failure, link, request_repeat, short_policy, waive_access,
+  waive_repeat,
 }
 import ./policy { Sharing }
 
@@ -159,6 +160,9 @@ test "an event that doesn't fit the history changes nothing" {
   expect archive.record(waive_repeat(6, "b", "x")) fails :unknown_set("b")
   expect archive.record(waive_access(6, "b")) fails :unknown_set("b")
   expect archive.record(extend_access(6, "b", 1)) fails :unknown_set("b")
+  expect archive.record(correct_cause(6, "z", "guide_star")) fails :unknown_observation("z")
+  expect archive.record(correct_cause(6, "x", "guide_star", 2)) fails :unknown_attempt("x", 2)
+  expect archive.record(correct_cause(6, "x", "guidestar")) fails :unknown_cause("guidestar")
   expect archive == before
 }
 
@@ -286,4 +290,48 @@ test "one set's extension holds shared data back only under the latest rule" {
   ]
   expect after(events, :earliest).release("x") == 11
   expect after(events, :latest).release("x") == 19 and after(events, :latest).release("y") == 11
+}
+
+test "a correction that earns a repeat reopens the set, and moves only its private data" {
+  failed = [delivery(1, "x"), failure(2, "y", "wrong_target")]
+  expect after(failed + [correct_cause(11, "y", "guide_star")]).release("x") == 27
+
+  archive = after(
+    failed
+      + [correct_cause(12, "y", "guide_star"), request_repeat(17, "a", "y"), delivery(18, "y", 2)]
+  )
+
+  expect archive.release("x") == 12 and archive.release("y", 2) == 28
+}
+
+test "after a correction that earns nothing, the period runs from it, or from later data" {
+  corrected = [
+    delivery(1, "x"),
+    failure(2, "y", "guide_star"),
+    correct_cause(4, "y", "wrong_target"),
+  ]
+  expect after(corrected).release("x") == 14
+  expect after(corrected + [delivery(9, "y")]).release("x") == 19
+}
+
+test "a correction can't take away a repeat that's open, even one that every set has waived" {
+  asked = [failure(2, "y", "guide_star"), request_repeat(3, "a", "y")]
+  var archive = after(if each(true, false) { asked + [waive_repeat(3, "a", "y")] } else { asked })
+  before = copy archive
+  expect archive.record(correct_cause(3, "y", "wrong_target")) == :repeat_already_open
+  expect archive == before
+}
+
+test "a correction gives a new time to ask, but doesn't undo a waiver" {
+  var archive = after([
+    link(0, "b", "blue", ["y"]),
+    failure(2, "y", "guide_star"),
+    waive_repeat(3, "b", "y"),
+    correct_cause(20, "y", "wrong_target"),
+    correct_cause(20, "y", "guide_star"),
+  ])
+
+  expect archive.record(request_repeat(25, "b", "y")) == :already_waived
+  expect archive.record(request_repeat(25, "a", "y")) is none
+  expect archive.sets["b"].completion == 3
 }

@@ -38,6 +38,13 @@ pub fn failure(day: Day, observation: Name, cause: Name, attempt: Int = 1) -> Ev
   Event { date: date_of(day), action: :failure(FailureReport { observation, attempt, cause }) }
 }
 
+pub fn correct_cause(day: Day, observation: Name, cause: Name, attempt: Int = 1) -> Event {
+  Event {
+    date: date_of(day),
+    action: :correct_cause(FailureReport { observation, attempt, cause }),
+  }
+}
+
 pub fn request_repeat(day: Day, set: Name, observation: Name) -> Event {
   Event { date: date_of(day), action: :request_repeat(Repeat { set, observation }) }
 }

@@ -14,6 +14,7 @@ pub type Action =
   | waive_repeat(Repeat)
   | waive_access(AccessWaiver)
   | extend_access(Extension)
+  | correct_cause(FailureReport)
 
 // The original is attempt 1, its repeat is attempt 2, and so on.
 pub type AttemptNumber = Int where it >= 1

@@ -16,6 +16,8 @@ test "each kind of event is read" {
   expect action_of(`"type":"waive_access","set":"a"`) == :waive_access(AccessWaiver { set: "a" })
   expect action_of(`"type":"extend_access","set":"a","days":1`)
     == :extend_access(Extension { set: "a", days: 1 })
+  expect action_of(`"type":"correct_cause","observation":"x","cause":"guide_star"`)
+    == :correct_cause(FailureReport { observation: "x", attempt: 1, cause: "guide_star" })
 }
 
 test "a malformed event is refused" {
@@ -31,6 +33,7 @@ test "a malformed event is refused" {
     `"type":"extend_access","set":"a","days":0`,
     `"type":"extend_access","set":"a","days":-1`,
     `"type":"extend_access","set":"a","days":1.5`,
+    `"type":"correct_cause","observation":"x"`,
     `"type":"eclipse"`,
   )
 

@@ -5,7 +5,7 @@ import random
 import ./archive { Archive }
 import ./days { date_of, first_day, last_day }
 import ./helpers {
-  delivery, extend_access, failure, link, request_repeat, waive_access, waive_repeat,
+  correct_cause, delivery, extend_access, failure, link, request_repeat, waive_access, waive_repeat,
 }
 import ./history { Action, Event }
 import ./policy { Name, Policy, Sharing }
@@ -39,9 +39,11 @@ fn Model.latest(self, observation: Name) -> Try {
   @tries.last_where(one => one.observation == observation) else panic("it was linked")
 }
 
+fn is_qualifying(cause: Name) -> Bool { cause == "guide_star" or cause == "safe_mode" }
+
 fn Model.may_request(self, one: Try) -> Bool {
   (day, cause) = one.failed else return false
-  cause == "guide_star" and @today - day <= @policy.request_days
+  is_qualifying(cause) and @today - day <= @policy.request_days
 }
 
 fn Try.is_pending(self) -> Bool { @delivered is none and @failed is none }
@@ -145,6 +147,18 @@ fn Model.apply(edit self, action: Action) -> Bool? {
       at = try @try_at(report.observation, report.attempt)
       if @tries[at].failed is not none { return false }
       @tries[at].failed = (@today, report.cause)
+    }
+    :correct_cause(report) => {
+      at = try @try_at(report.observation, report.attempt)
+      (day, cause) = @tries[at].failed else return false
+      if cause == report.cause { return false }
+      repeat = @try_at(report.observation, report.attempt + 1)
+      if repeat is some(next) and @tries[next].is_pending() and not is_qualifying(report.cause) {
+        return false
+      }
+
+      is_newly_earned = is_qualifying(report.cause) and not is_qualifying(cause)
+      @tries[at].failed = (if is_newly_earned { @today } else { day }, report.cause)
     }
     :request_repeat(asked) | :waive_repeat(asked) => {
       at = try @set_at(asked.set)
@@ -257,7 +271,7 @@ fn random_event(edit rng: random.Rng, model: Model) -> Event {
   tried = max(1, model.tries.count(one => one.observation == observation))
   attempt = if rng.below(4) > 0 { tried } else { 1 + rng.below(tried + 1) }
   day = model.today
-  match rng.below(27) {
+  match rng.below(33) {
     0..=3 => {
       team = if rng.below(2) == 0 { "red" } else { "blue" }
       programs: List<Name> = ["survey", "first", "first", "second", "unlisted"]
@@ -275,6 +289,11 @@ fn random_event(edit rng: random.Rng, model: Model) -> Event {
     15..=20 => request_repeat(day, set, observation)
     21..=22 => waive_repeat(day, set, observation)
     23..=25 => extend_access(day, set, 1 + rng.below(5))
+    26..=31 => {
+      // An open repeat has no failure of its own, so this often names the attempt before.
+      causes: List<Name> = ["guide_star", "safe_mode", "wrong_target", "wrong_filter"]
+      correct_cause(day, observation, causes[rng.below(4)], max(1, attempt - rng.below(2)))
+    }
     else => waive_access(day, set)
   }
 }
@@ -304,7 +323,12 @@ test "the library agrees with the model after every event and on every day" (
     outer_limit_days,
     request_days,
     shared_release,
-    earns_repeat: Map.of_pairs([("guide_star", true), ("wrong_target", false)]),
+    earns_repeat: Map.of_pairs([
+      ("guide_star", true),
+      ("safe_mode", true),
+      ("wrong_target", false),
+      ("wrong_filter", false),
+    ]),
     programs: Map.of_pairs([
       ("survey", 0),
       ("first", rng.below(outer_limit_days + 1)),
@@ -317,7 +341,7 @@ test "the library agrees with the model after every event and on every day" (
   var model = Model { policy, today: era.start }
   var history = List<Event>(), daily_reports = List<Report>(), declined = List<DeclinedEvent>()
   archive.advance(date_of(model.today))
-  for _ in 0..100 {
+  for _ in 0..125 {
     if rng.below(3) == 0 and model.today < last_day {
       daily_reports.push(Report.of(archive))
       model.next_day()

@@ -5,7 +5,7 @@ import ./archive { Archive }
 import ./days { Day, last_day }
 import ./history { Action, Event }
 import ./observation { Failure }
-import ./policy { Name }
+import ./policy { Name, Policy }
 
 pub spec fn fits(archive: Archive, event: Event) -> Bool {
   is_in_calendar(archive, event.date.day_number()) and names_fit(archive, event.action)
@@ -24,7 +24,8 @@ pub spec fn names_fit(archive: Archive, action: Action) -> Bool {
       and (if link.program is some(program) { archive.policy.programs.has(program) })
       and every at, name in link.observations { not link.observations[..at].has(name) }
     :delivery(delivery) => delivery.attempt <= tries(archive, delivery.observation)
-    :failure(report) => report.attempt <= tries(archive, report.observation)
+    :failure(report) | :correct_cause(report) => report.attempt
+        <= tries(archive, report.observation)
       and archive.policy.earns_repeat.has(report.cause)
     :request_repeat(repeat) | :waive_repeat(repeat) =>
       archive.sets.get(repeat.set) is some(set) and set.observations.has(repeat.observation)
@@ -46,6 +47,11 @@ pub spec fn has_effect(archive: Archive, action: Action, day: Day) -> Bool {
     :extend_access(extension) => archive.sets.get(extension.set) is some(set)
       and not has_no_access(archive, extension.set, day)
       and set.extended + extension.days <= archive.policy.extension_days
+    :correct_cause(report) => failure_of(archive, report.observation, report.attempt)
+        is some(failure)
+      and failure.cause != report.cause
+      and (archive.policy.earns_repeat.get(report.cause) == true
+        or not is_open_repeat(archive, report.observation, report.attempt + 1))
   }
 }
 
@@ -113,18 +119,32 @@ pub spec fn has_the_attempts(was: Archive, now: Archive, action: Action) -> Bool
       is_delivery =
         action is :delivery(sent) and sent.observation == name and sent.attempt == attempt
       expected_day: Day? = if is_delivery { now.today } else { delivered_on(was, name, attempt) }
-      expected_failure = if action is :failure(report)
-          and report.observation == name
-          and report.attempt == attempt {
-        Failure { day: now.today, cause: report.cause }
-      } else {
-        failure_of(was, name, attempt)
+      before = failure_of(was, name, attempt)
+      expected_failure: Failure? = match action {
+        :failure(report) if report.observation == name and report.attempt == attempt => Failure {
+          day: now.today,
+          cause: report.cause,
+        }
+        :correct_cause(report) if report.observation == name and report.attempt == attempt =>
+          corrected(before, report.cause, now.policy, now.today)
+        else => before
       }
 
       delivered_on(now, name, attempt) == expected_day
         and failure_of(now, name, attempt) == expected_failure
     }
   }
+}
+
+// A failure that comes to qualify is as if it were reported today. One that stops qualifying does
+// so today. Otherwise only the name changes.
+spec fn corrected(failure: Failure?, cause: Name, policy: Policy, today: Day) -> Failure? {
+  was = try failure
+  did_qualify = policy.earns_repeat.get(was.cause) == true
+  does_qualify = policy.earns_repeat.get(cause) == true
+  if does_qualify == did_qualify { return Failure { ..was, cause } }
+  if does_qualify { return Failure { day: today, cause } }
+  Failure { ..was, cause, disqualified: today }
 }
 
 pub spec fn has_the_waivers(was: Archive, now: Archive, action: Action) -> Bool {
@@ -149,6 +169,7 @@ pub spec fn has_the_limits(was: Archive, now: Archive, action: Action) -> Bool {
       :delivery(sent) => set.observations.has(sent.observation)
       :failure(_) | :request_repeat(_) | :waive_repeat(_) | :waive_access(_) | :extend_access(_) =>
         false
+      :correct_cause(_) => false
     }
 
     before = was.sets.get(name)?.started
@@ -178,13 +199,17 @@ pub spec fn is_owed(archive: Archive, set: Name, name: Name, day: Day) -> Bool {
 }
 
 // The harm: a repeat that was owed is still owed, unless the action is that set's own waiver, or is
-// the open repeat's delivery or failure.
+// the open repeat's delivery or failure, or finds that a repeat which isn't open wasn't earned.
 pub spec fn loses_no_repeat(was: Archive, now: Archive, action: Action) -> Bool {
   every set: Name, name: Name {
     is_its_outcome = match action {
       :waive_repeat(waiver) => waiver.set == set and waiver.observation == name
       :delivery(sent) => sent.observation == name and is_open_repeat(was, name, sent.attempt)
       :failure(report) => report.observation == name and is_open_repeat(was, name, report.attempt)
+      :correct_cause(report) => report.observation == name
+        and report.attempt == tries(was, name)
+        and not has_open_repeat(was, name)
+        and was.policy.earns_repeat.get(report.cause) != true
       :link(_) | :request_repeat(_) | :waive_access(_) | :extend_access(_) => false
     }
 

@@ -101,5 +101,7 @@ fn describe(action: Action) -> Text {
     :waive_access(waiver) => "{waiver.set} waives its exclusive access"
     :extend_access(asked) if asked.days == 1 => "{asked.set} asks for 1 more day"
     :extend_access(asked) => "{asked.set} asks for {asked.days} more days"
+    :correct_cause(report) =>
+      "{report.observation} attempt {report.attempt} is corrected to {report.cause}"
   }
 }

@@ -75,3 +75,19 @@ expect_lines 50 'unfinished  2025-01-01 *no period$'
 expect_lines 55000 '2025-10-28  everyone$'
 expect_lines 50000 '2025-02-01  2025-02-01  everyone$'
 expect_lines 110001 '2026-04-01  everyone$'
+
+# The same history with every failure corrected twice. The 5,000 whose repeats are open have to keep
+# a cause that qualifies, and no date moves.
+sed 's/true}/true, "safe_mode": true, "wrong_target": false}/' policy.json > causes.json
+cp history.jsonl corrected.jsonl
+for cause in safe_mode wrong_target; do
+  grep '"failure"' history.jsonl |
+    sed "s/2025-03-01/2025-05-01/; s/failure/correct_cause/; s/guide_star/$cause/" >> corrected.jsonl
+done
+
+"$PROGRAM" causes.json corrected.jsonl --today 2026-04-01 --last-report last.json > report
+expect_lines 5000 'safe_mode  open'
+expect_lines 5000 'is corrected to wrong_target  *a repeat is already open$'
+expect_lines 5000 'is corrected to'
+expect_lines 165000 '2026-04-01  everyone$'
+expect_lines 50001 '2027-01-01  only t'

@@ -106,6 +106,22 @@ test "a set can have a program, and be extended" {
   }
 }
 
+test "a failure's cause can be corrected" {
+  policy = embargo.Policy {
+    ..short_policy(),
+    earns_repeat: Map.of_pairs([("guide_star", true), ("safe_mode", true)]),
+  }
+
+  correction = embargo.Event {
+    date: day(2),
+    action: :correct_cause(embargo.FailureReport { observation: "x", cause: "safe_mode" }),
+  }
+
+  replayed = embargo.replay(policy, history()[..4] + [correction, correction], day(2))
+  expect replayed.report.repeats[0].cause == "safe_mode"
+  expect replayed.declined.map(event => event.reason) == [embargo.Declined.same_cause]
+}
+
 test "an archive follows events as they come" {
   var archive = embargo.Archive.new(short_policy())
   for event in history() { _ = archive.record(event) }

@@ -23,6 +23,8 @@ BEGIN {
   deliver_frames()
   link("2025-02-02", 20000)
   event("2025-03-01", "failure", frame(0) ",\"cause\":\"guide_star\"")
+  event("2025-03-01", "correct_cause", frame(0) ",\"cause\":\"wrong_target\"")
+  event("2025-03-02", "correct_cause", frame(0) ",\"cause\":\"guide_star\"")
   event("2025-03-02", "request_repeat", frame(0) "," set(0))
   event("2025-03-03", "waive_repeat", frame(0) "," set(1))
   event("2025-04-01", "delivery", frame(0) ",\"attempt\":2")
@@ -45,7 +47,7 @@ expect_released() {
   sharing=$1 history=$2 count=$3 day=$4
   cat > policy.json <<END
 {"exclusive_days": 365, "outer_limit_days": 730, "request_days": 90, "shared_release": "$sharing",
- "earns_repeat": {"guide_star": true}}
+ "earns_repeat": {"guide_star": true, "wrong_target": false}}
 END
 
   if ! (ulimit -t 15; "$PROGRAM" policy.json "$history" --today 2026-04-01 > report); then

@@ -5,6 +5,10 @@
 part proofs/archive
 
 import time
+import ./corrections {
+  unmoved_past_keeps_periods, kept_periods_keep_releases, backdates_no_set, gives_time_to_ask,
+  hastens_no_release, shortens_no_period,
+}
 import ./dataset { Dataset }
 import ./days { Day, date_of, first_day, last_day }
 import ./exclusive_period { due_releases_are_not_early, publishes_nothing_early }
@@ -179,6 +183,15 @@ pub fn Archive.record(edit self, event: Event) -> Declined? fails Problem {
   claim if succeeds and event.action is :extend_access(asked) and result is some(reason) {
     reason
       == if has_no_access(old self, asked.set, @today) { :access_ended } else { :over_allowance }
+  }
+
+  // A correction that earns a repeat gives the whole time to ask, and none shortens a period that
+  // has begun.
+  claim if succeeds and event.action is :correct_cause(report) {
+    gives_time_to_ask(old self, self, report)
+      and backdates_no_set(old self, self)
+      and shortens_no_period(old self, self)
+      and hastens_no_release(old self, self)
   }
 
   // No data is released before its sets' access allows.
@@ -395,15 +408,45 @@ fn Archive.correct_cause(edit self, report: FailureReport) -> Declined? {
   claim (result is none) == has_effect(old self, :correct_cause(report), @today)
   claim if result is none { took_effect(old self, self, :correct_cause(report)) }
   claim if result is not none { identical(self, old self) }
+  claim gives_time_to_ask(old self, self, report)
+  claim backdates_no_set(old self, self)
+  claim shortens_no_period(old self, self)
+  claim hastens_no_release(old self, self)
 
   at = report.attempt - 1
   declined = @observations[report.observation].correct_cause(at, report.cause, @policy, @today)
-  if declined is none {
-    schedule.update(edit @sets, edit @observations, report.observation, @policy, @today)
-    proof growth_undoes_nothing(old @sets, old @observations, @sets, @observations, @policy, @today)
+  if declined is not none { return declined }
+
+  spec unscheduled = @observations
+  prove every name: Name {
+    name == report.observation or identical(unscheduled.get(name), (old @observations).get(name))
   }
 
-  declined
+  prove every name, observation in unscheduled {
+    (old @observations).has(name)
+      and observation.attempts.size == (old @observations)[name].attempts.size
+      and every i, attempt in observation.attempts {
+        attempt.dataset == (old @observations)[name].attempts[i].dataset
+      }
+  }
+
+  prove are_joined(@sets, @observations)
+  schedule.update(edit @sets, edit @observations, report.observation, @policy, @today)
+  proof growth_undoes_nothing(old @sets, old @observations, @sets, @observations, @policy, @today)
+  prove are_joined(@sets, @observations)
+  prove every name, observation in @observations {
+    every set: Name, day: Int {
+      if day < @today and observation.is_settled(set, @policy, day) {
+        (old @observations)[name].is_settled(set, @policy, day)
+      }
+    }
+  }
+
+  prove has_the_attempts(old self, self, :correct_cause(report))
+  prove has_the_waivers(old self, self, :correct_cause(report))
+  proof unmoved_past_keeps_periods(old self, self)
+  proof kept_periods_keep_releases(old self, self)
+  none
 }
 
 fn Archive.request_repeat(edit self, repeat: Repeat) -> Declined? {

@@ -118,6 +118,28 @@ pub fn Observation.correct_cause(
 ) -> Declined? {
   require at < @attempts.size
 
+  claim identical(@sets, old @sets) and @attempts.size == old @attempts.size
+  claim if result is not none { identical(self, old self) }
+  claim every other, attempt in @attempts {
+    before = (old @attempts)[other]
+    attempt.dataset == before.dataset
+      and attempt.failure
+        == if other == at and result is none {
+          corrected(before.failure, cause, policy, today)
+        } else {
+          before.failure
+        }
+  }
+
+  claim if (old self).has_only_earned_repeats(policy) { @has_only_earned_repeats(policy) }
+
+  // It never ends a wait in the past.
+  claim every waiver: Day?, day: Int {
+    if day < today and are_settled(@attempts, waiver, policy, day) {
+      are_settled(old @attempts, waiver, policy, day)
+    }
+  }
+
   was = @attempts[at].failure else return :no_failure
   if cause == was.cause { return :same_cause }
 
@@ -132,6 +154,17 @@ pub fn Observation.correct_cause(
   }
 
   none
+}
+
+// A failure that comes to qualify is as if it were reported today. One that stops qualifying does
+// so today. Otherwise only the name changes.
+pub spec fn corrected(failure: Failure?, cause: Name, policy: Policy, today: Day) -> Failure? {
+  was = try failure
+  did_qualify = policy.earns_repeat.get(was.cause) == true
+  does_qualify = policy.earns_repeat.get(cause) == true
+  if does_qualify == did_qualify { return Failure { ..was, cause } }
+  if does_qualify { return Failure { day: today, cause } }
+  Failure { ..was, cause, disqualified: today }
 }
 
 // Says why `set` can't have a new repeat today, or returns none if it can.
@@ -211,7 +244,10 @@ spec fn are_settled(attempts: [Attempt], waiver: Day?, policy: Policy, day: Int)
   }
 
   if not has_all_data { return false }
-  if waiver is some(waived) { return waived <= day }
+  if waiver is some(waived) { waived <= day } else { is_decided(latest, policy, day) }
+}
+
+spec fn is_decided(latest: Attempt, policy: Policy, day: Int) -> Bool {
   failure = latest.failure else return latest.dataset is not none
   if policy.earns_repeat.get(failure.cause) == true {
     return day - failure.day > policy.request_days
@@ -234,7 +270,14 @@ pub fn Observation.settled(self, set: Name, policy: Policy) -> Int? {
   var day: Int = @sets[set] else try @outcome_day(policy)
 
   // Data from a failed attempt can arrive late, and it gets the whole period too.
-  for attempt in @attempts {
+  spec first = day
+  for at, attempt in @attempts {
+    invariant day >= first and every earlier in @attempts[..at] {
+      if earlier.dataset is some(dataset) { dataset.delivered <= day }
+    }
+
+    invariant day == first or any earlier in @attempts[..at] { earlier.dataset?.delivered == day }
+
     if attempt.dataset is some(dataset) { day = max(day, dataset.delivered) }
   }
 

@@ -4,8 +4,8 @@ part proofs/recording
 import ./archive { Archive }
 import ./days { Day, last_day }
 import ./history { Action, Event }
-import ./observation { Failure }
-import ./policy { Name, Policy }
+import ./observation { Failure, corrected }
+import ./policy { Name }
 
 pub spec fn fits(archive: Archive, event: Event) -> Bool {
   is_in_calendar(archive, event.date.day_number()) and names_fit(archive, event.action)
@@ -136,17 +136,6 @@ pub spec fn has_the_attempts(was: Archive, now: Archive, action: Action) -> Bool
   }
 }
 
-// A failure that comes to qualify is as if it were reported today. One that stops qualifying does
-// so today. Otherwise only the name changes.
-spec fn corrected(failure: Failure?, cause: Name, policy: Policy, today: Day) -> Failure? {
-  was = try failure
-  did_qualify = policy.earns_repeat.get(was.cause) == true
-  does_qualify = policy.earns_repeat.get(cause) == true
-  if does_qualify == did_qualify { return Failure { ..was, cause } }
-  if does_qualify { return Failure { day: today, cause } }
-  Failure { ..was, cause, disqualified: today }
-}
-
 pub spec fn has_the_waivers(was: Archive, now: Archive, action: Action) -> Bool {
   every set: Name {
     waives_access = action is :waive_access(waiver) and waiver.set == set
@@ -198,8 +187,9 @@ pub spec fn is_owed(archive: Archive, set: Name, name: Name, day: Day) -> Bool {
     and (can_ask or has_open_repeat(archive, name))
 }
 
-// The harm: a repeat that was owed is still owed, unless the action is that set's own waiver, or is
-// the open repeat's delivery or failure, or finds that a repeat which isn't open wasn't earned.
+// The harm: a repeat that was owed is still owed, and for as long. The exceptions are that set's
+// own waiver, the open repeat's delivery or failure, and a correction that disqualifies a repeat
+// before anyone has asked for it.
 pub spec fn loses_no_repeat(was: Archive, now: Archive, action: Action) -> Bool {
   every set: Name, name: Name {
     is_its_outcome = match action {
@@ -213,8 +203,10 @@ pub spec fn loses_no_repeat(was: Archive, now: Archive, action: Action) -> Bool 
       :link(_) | :request_repeat(_) | :waive_access(_) | :extend_access(_) => false
     }
 
-    if is_owed(was, set, name, now.today) and not is_its_outcome {
-      is_owed(now, set, name, now.today)
+    every day: Day {
+      if day >= now.today and is_owed(was, set, name, day) and not is_its_outcome {
+        is_owed(now, set, name, day)
+      }
     }
   }
 }

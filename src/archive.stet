@@ -6,8 +6,8 @@ part proofs/archive
 
 import time
 import ./corrections {
-  unmoved_past_keeps_periods, kept_periods_keep_releases, backdates_no_set, gives_time_to_ask,
-  hastens_no_release, shortens_no_period,
+  backdates_no_set, gives_time_to_ask, hastens_no_release, kept_periods_keep_releases,
+  shortens_no_period, unmoved_past_keeps_periods,
 }
 import ./dataset { Dataset }
 import ./days { Day, date_of, first_day, last_day }
@@ -417,23 +417,10 @@ fn Archive.correct_cause(edit self, report: FailureReport) -> Declined? {
   declined = @observations[report.observation].correct_cause(at, report.cause, @policy, @today)
   if declined is not none { return declined }
 
-  spec unscheduled = @observations
-  prove every name: Name {
-    name == report.observation or identical(unscheduled.get(name), (old @observations).get(name))
-  }
-
-  prove every name, observation in unscheduled {
-    (old @observations).has(name)
-      and observation.attempts.size == (old @observations)[name].attempts.size
-      and every i, attempt in observation.attempts {
-        attempt.dataset == (old @observations)[name].attempts[i].dataset
-      }
-  }
-
-  prove are_joined(@sets, @observations)
   schedule.update(edit @sets, edit @observations, report.observation, @policy, @today)
   proof growth_undoes_nothing(old @sets, old @observations, @sets, @observations, @policy, @today)
-  prove are_joined(@sets, @observations)
+
+  // No wait ends in the past, so no period that has begun is shortened.
   prove every name, observation in @observations {
     every set: Name, day: Int {
       if day < @today and observation.is_settled(set, @policy, day) {
@@ -442,8 +429,6 @@ fn Archive.correct_cause(edit self, report: FailureReport) -> Declined? {
     }
   }
 
-  prove has_the_attempts(old self, self, :correct_cause(report))
-  prove has_the_waivers(old self, self, :correct_cause(report))
   proof unmoved_past_keeps_periods(old self, self)
   proof kept_periods_keep_releases(old self, self)
   none

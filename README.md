@@ -20,7 +20,7 @@ if its pipe was closed.
 |-|-|
 | `exclusive_days` | The period of a set with no program. A set's data is public this many days after the set is complete. |
 | `outer_limit_days` | Complete or not, it's public this many days after the set's outer limit starts. |
-| `request_days` | A repeat can be requested up to and including this many days after a failure. |
+| `request_days` | A repeat can be requested up to and including this many days after a failure, or after a correction that makes it qualify. |
 | `shared_release` | Whether data in several sets follows the `earliest` or the `latest` of their dates. Each set's outer limit applies either way. |
 | `earns_repeat` | Every cause of failure, and whether it qualifies for a repeat. |
 | `programs` | Each program's period, from 0 to `outer_limit_days`, as in `{"survey": 0, "small": 180}`. It replaces `exclusive_days` for the program's sets. |
@@ -46,6 +46,7 @@ after `--today` are checked only for their form and order.
 | `link` | `set`, `team`, `observations`, and perhaps `program` | Declares a set. An observation in several sets is shared. |
 | `delivery` | `observation`, `attempt` | The attempt's dataset has arrived. |
 | `failure` | `observation`, `attempt`, `cause` | The attempt failed, with or without data. |
+| `correct_cause` | `observation`, `attempt`, `cause` | Gives the attempt's failure a new cause. |
 | `request_repeat` | `set`, `observation` | Asks for another attempt, for every set that shares it. |
 | `waive_repeat` | `set`, `observation` | The set gives up further attempts. |
 | `waive_access` | `set` | The set gives up its exclusive access. |
@@ -75,6 +76,22 @@ It's declined whole, and uses up nothing, for the first of these that applies:
 The table "Periods" lists the sets that have a program or an extension, and is left out if there are
 none. In JSON such a set has `period_days`, which includes its extensions. It also has `program` and
 `extended_days`, where they apply.
+
+## Correcting a cause
+A second `failure` for an attempt is declined. To change its cause, add a `correct_cause`, as often as
+needed. From then on the failure has the new cause.
+- If it now qualifies and didn't before, it's as if the failure were reported that day, so the time to
+  ask runs from then. That reopens its sets, but data that's already public stays public.
+- If it qualified and now earns nothing, nobody can ask for a repeat. A set that could still have asked
+  stops waiting that day, even if its data came earlier. One that had stopped waiting keeps its dates.
+- If both causes qualify, or neither does, only the name changes. That's also so once the attempt's
+  repeat has been delivered or has failed.
+
+A correction is declined for the first of these that applies:
+- `no_failure`: no failure was reported for the attempt.
+- `same_cause`: it names the cause that stands.
+- `repeat_already_open`: the attempt's repeat is open, and the new cause earns nothing. **The team
+  keeps the repeat that it asked for.** Enter the correction again once that's delivered or has failed.
 
 ## Keeping public data public
 The command writes no file, so a late entry or a change of policy could make a run call data private
@@ -156,20 +173,26 @@ rules in [NOTES.md](NOTES.md), and `stet prove --list-claims` prints the claims 
   one has waived. Only an outer limit of one of its sets cuts either short (5).
 - An extension brings no release forward, and delays none by more than its days. A set's extensions
   never add up to more than `extension_days` (9).
+- A correction takes no day of access from a set whose period has begun, and moves no set's completion
+  into the past. It brings no dataset's release forward if all of its sets' periods have begun (11).
 - `may_read` is true exactly for a dataset that's public or is in one of the team's sets (4).
 
 **Events and repeats,** for `Archive.record`
 - It refuses just the events that are backdated, are too near the year 9999, or name something
   wrongly. A refused event changes nothing, and a declined one changes no set or observation (7).
 - It declines just a second delivery, failure report or waiver, a request or waiver of a repeat that
-  isn't owed to the set, a request for one that's already open, and an extension for one of the two
-  reasons above, of which it gives the first. Any other event records the fact that it names, and no
-  other delivery, failure, attempt, waiver, extension or link.
-- An observation has at most one open repeat, and every repeat follows a failure whose cause
-  qualifies (3).
+  isn't owed to the set, a request for one that's already open, a correction for one of the three
+  reasons above, and an extension for one of its two, of which it gives the first. Any other event
+  records the fact that it names, and no other delivery, failure, cause, attempt, waiver, extension or
+  link.
+- An observation has at most one open repeat. A repeat is granted only after a failure whose cause
+  qualifies, and that cause qualifies for as long as the repeat is open (3).
 - If a set asks in time for a repeat that it has earned and hasn't waived, that repeat is then open,
   unless the request is backdated or too near the year 9999. A repeat stays owed to a set until that
-  set waives it, the repeat is delivered or fails, or nobody has asked by the last day (6).
+  set waives it, the repeat is delivered or fails, or nobody has asked by the last day or before a
+  correction to a cause that earns nothing. No other event brings that last day forward (6).
+- When a correction makes the latest attempt's failure qualify, each set that hasn't waived the
+  repeat is owed it that day, and for the whole of `request_days` after it (10).
 
 **The report and `replay`**
 - The report lists just the repeats that are owed, each once, with its attempt, its cause, its last

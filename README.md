@@ -145,54 +145,69 @@ completed or extended one by one, while they all share five private observations
 last report can be of any size that fits in memory, and checking it adds little time.
 
 ## What's proved
-These hold under any policy and any events, for every call that returns. The numbers are those of the
-rules in [NOTES.md](NOTES.md), and `stet prove --list-claims` prints the claims themselves.
+These hold under any policy and any events, for every call that returns. Reading the command's files
+and printing its answer are only tested. The numbers are those of the rules in [NOTES.md](NOTES.md),
+and `stet prove --list-claims` prints the claims themselves.
 
-**Releases**
-- Once an `Archive` has made a dataset public, it stays public, and its release date never changes
-  (1). Between runs of the command, that needs the same policy and no backdated event.
+**Public data stays public (1)**
+- Once an `Archive` has made a dataset public, it stays public, and its release date never changes.
+- The same holds from one replay to another for the same or a later day. That needs the same policy,
+  and a history that has only grown at its end, by events dated no earlier than the first report's day.
 - `check_keeps_public` fails exactly when a dataset that's public in the last report is private or
-  missing in the new one, and lists just those. With `--last-report`, the report that the command
-  goes on to print keeps public all that's public in the one that it read (1). Reading the one and
-  printing the other are only tested.
-- A dataset is public by the outer limit of every set that includes it, or on delivery if that's
-  later. A set with private data always has its limit running (2).
-- A set's limit starts just when it links private data, or else with its next delivery, and never
-  moves. Data that was public before the link doesn't start it (8).
+  missing in the new one, and lists just those. With `--last-report`, the command accepts no report
+  that has such a dataset.
+
+**A set's access**
 - A set's period is the days of the program that its link named, or else `exclusive_days`, plus the
-  extensions that it has been granted.
-- A set is complete from the first day that it has nothing more to wait for. Once its limit has
-  started, its access ends at the first of its period's end, its outer limit and its waiver.
+  extensions that it has been granted. Those never add up to more than `extension_days` (9).
+- A set is complete, and its period begins, on the first day that it has nothing more to wait for.
+- Its outer limit starts just when it links private data, or else with its next delivery, and never
+  moves. Data that was public before the link doesn't start it (8).
+- Once its limit has started, its access ends at the first of its period's end, its outer limit and
+  its waiver.
 - But if its program has 0 days, its access ends on the day of its link. Its data is then private only
   under `latest`, and only if it's shared with a set that isn't in such a program.
-- No dataset is released early (5). A private one's release date is the first day on which one of its
-  sets has reached its outer limit, or on which access has ended for all of its sets under `latest`,
-  or for one under `earliest`. Neither an event nor the passing of time publishes it any sooner.
-- Under `latest`, a dataset is private from its delivery for the whole period of each of its sets that
-  hasn't waived its access. Under `earliest`, it's private for the shortest of their periods, unless
-  one has waived. Only an outer limit of one of its sets cuts either short (5).
-- An extension brings no release forward, and delays none by more than its days. A set's extensions
-  never add up to more than `extension_days` (9).
-- A correction takes no day of access from a set whose period has begun, and moves no set's completion
-  into the past. It brings no dataset's release forward if all of its sets' periods have begun (11).
+
+**Releases**
+- A dataset is public by the outer limit of every set that includes it, or on delivery if that's
+  later. A set with private data always has its limit running (2).
+- A private dataset is released on the first day that one of its sets has reached its outer limit, or
+  that access has ended: for all of its sets under `latest`, or for any one under `earliest`. Nothing
+  publishes it sooner (5).
+- From its delivery, a dataset is private for at least the longest of its sets' periods under
+  `latest`, and the shortest under `earliest`. A set that has waived its access counts as 0 days, and
+  any of their outer limits can cut that time short. A link or an extension that comes after the
+  release doesn't count (5).
+- When it's granted, an extension brings no release forward, and delays none by more than its days
+  (9). Later events can add to that: a failure during the extra days can reopen the set, and so hold
+  back data that would have been public by then.
+- A correction never makes a set's access end sooner once its period has begun, and moves no set's
+  completion into the past. It brings no dataset's release forward if the periods of all its sets have
+  begun (11). **Under `earliest`, it can still bring your shared data forward,** by ending another
+  set's wait.
 - `may_read` is true exactly for a dataset that's public or is in one of the team's sets (4).
 
-**Events and repeats,** for `Archive.record`
+**Events,** for `Archive.record`
 - It refuses just the events that are backdated, are too near the year 9999, or name something
   wrongly. A refused event changes nothing, and a declined one changes no set or observation (7).
-- It declines just a second delivery, failure report or waiver, a request or waiver of a repeat that
-  isn't owed to the set, a request for one that's already open, a correction for one of the three
-  reasons above, and an extension for one of its two, of which it gives the first. Any other event
-  records the fact that it names, and no other delivery, failure, cause, attempt, waiver, extension or
-  link.
+- It declines just these:
+  - a second delivery, failure report or waiver
+  - a request or waiver of a repeat that isn't owed to the set, or a request for one that's open
+  - a correction, for one of the three reasons under "Correcting a cause"
+  - an extension, for the first of the two reasons under "Programs and extensions" that applies
+- Any other event records what it names, and no other delivery, failure, cause, attempt, waiver,
+  extension or link.
+
+**Repeats**
 - An observation has at most one open repeat. A repeat is granted only after a failure whose cause
   qualifies, and that cause qualifies for as long as the repeat is open (3).
 - If a set asks in time for a repeat that it has earned and hasn't waived, that repeat is then open,
-  unless the request is backdated or too near the year 9999. A repeat stays owed to a set until that
-  set waives it, the repeat is delivered or fails, or nobody has asked by the last day or before a
-  correction to a cause that earns nothing. No other event brings that last day forward (6).
-- When a correction makes the latest attempt's failure qualify, each set that hasn't waived the
-  repeat is owed it that day, and for the whole of `request_days` after it (10).
+  unless the request is backdated or too near the year 9999 (6).
+- A repeat stays owed to a set until that set waives it, or the repeat is delivered or fails. One that
+  nobody has asked for also ends after its last day, or with a correction to a cause that earns
+  nothing. No other event brings that last day forward (6).
+- When a correction makes the latest attempt's failure qualify, each set that hasn't waived the repeat
+  gets the whole of `request_days` from that day to ask, unless the cause is corrected again (10).
 
 **The report and `replay`**
 - The report lists just the repeats that are owed, each once, with its attempt, its cause, its last
@@ -203,9 +218,6 @@ rules in [NOTES.md](NOTES.md), and `stet prove --list-claims` prints the claims 
   It gives the program, period and extended days of just the sets that they apply to.
 - `replay` returns that report for the day asked, of an `Archive` that has recorded each event up to
   that day. It fails only at an event that's out of order, or that the `Archive` refuses.
-- What one replay reports as public, a replay for the same or a later day does too, with the same
-  release date. That needs the same policy, and a history that has only grown at its end, by events
-  dated no earlier than the first report's day.
 
 ## What's only tested
 - **That the rules mean what they should.** The claims define "nothing more to wait for" and "owed"

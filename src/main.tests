@@ -1,6 +1,7 @@
 // These tests run the real main on a simulated machine.
 import embargo { Archive, Name, Sharing }
 import random
+import sim
 import server/scenarios { CommandResult, run_command, start_command, write_file }
 import ./days { date_of }
 import ./helpers {
@@ -1082,6 +1083,86 @@ test "a correction that would leave an open repeat unearned is declined" with sc
         2025-03-01  m31 attempt 1 is corrected to wrong_target  a repeat is already open
 
         """,
+    }
+  })
+}
+
+// It takes several reads, and every line shows in the report. The last 60 are extensions.
+fn long_history() -> List<Text> {
+  var history = List<Text>()
+  for n in 10..70 {
+    history.push(link_line.replace(`"a"`, "\"s{n}\"").replace(`"x"`, "\"o{n}\""))
+  }
+
+  for n in 10..70 { history.push(delivery_line.replace(`"x"`, "\"o{n}\"")) }
+  for n in 10..70 { history.push(extension_line(n, 10)) }
+  history.map(one => one + "\n")
+}
+
+fn extension_line(set: Int, days: Int) -> Text {
+  line("2027-01-03", "extend_access", "\"set\":\"s{set}\",\"days\":{days}")
+}
+
+// Runs the command with `contents` in one of its files.
+fn run_with_file(file: Str, contents: Str, flags: Str = "") -> CommandResult {
+  write_file(file, contents)
+  run_command("policy history --today 2027-01-09 {flags}")
+}
+
+// Makes that run once for each of its file operations, with `change` just before that one.
+fn runs_with_change(
+  file: Str,
+  contents: Str,
+  flags: Str = "",
+  change: concurrent fn(),
+) -> List<CommandResult> {
+  var results = List<CommandResult>()
+  loop {
+    (result, changed) = sim.pause_at_file_operation(
+      results.size + 1,
+      1m,
+      () => run_with_file(file, contents, flags),
+      _ => change(),
+    )
+
+    if changed is none { return results }
+    results.push(result)
+  }
+}
+
+fn is_unread(result: CommandResult) -> Bool { result.exit_code == 2 and result.stdout == "" }
+
+type LineEdit = insert(line: u8) | remove(line: u8) | replace(line: u8)
+
+test "however the history is saved during a run, the report is of one whole version, or there's none" (
+  edits: [LineEdit; 2],
+) with scenarios {
+  var lines = long_history()
+  for one in edits {
+    match one {
+      :insert(n) => lines.insert(120 + n % 59, extension_line(10, 20) + "\n")
+      :remove(n) => _ = lines.remove(120 + n % 59)
+      :replace(n) => lines[120 + n % 59] = extension_line(11, 30) + "\n"
+    }
+  }
+
+  (before, after) = (long_history().join(""), lines.join(""))
+  with_tool(() => {
+    whole = [run_with_file("history", before), run_with_file("history", after)]
+    expect whole.all(result => result.exit_code == 0)
+    for result in runs_with_change("history", before, change: () => write_file("history", after)) {
+      expect whole.has(result) or is_unread(result)
+    }
+  })
+}
+
+test "appending to the history never stops a run" with scenarios {
+  before = long_history().join("")
+  after = before + extension_line(10, 20) + "\n"
+  with_tool(() => {
+    whole = [run_with_file("history", before), run_with_file("history", after)]
+    for result in runs_with_change("history", before, change: () => write_file("history", after)) {
+      expect result.exit_code == 0 and whole.has(result)
     }
   })
 }

@@ -38,6 +38,8 @@
     the cause is corrected again.
 11. A correction never shortens a period that has already begun. A period begins when its set is
     complete.
+12. A run reports on one whole version of each of its files, or prints no report. README.md has the
+    saves that can't be noticed.
 
 ## Other rules
 - The outer limit binds a finished set too, so one that finishes late gets only what's left of it.

@@ -10,8 +10,8 @@ read each dataset today.
 That prints [demo/report.txt](demo/report.txt). Add `--json` for JSON, in which a field with no value
 is left out. Without `--today`, the day is today in UTC, and a history of `-` is standard input.
 The exit code is 1 for a mistake in the policy, the history or the last report, or for a run that's
-refused. It's 2 for a wrong command line or a file that can't be read, 3 if output was lost, and 141
-if its pipe was closed.
+refused. It's 2 for a wrong command line, or a file that can't be read or was saved while it was being
+read. It's 3 if output was lost, and 141 if its pipe was closed.
 
 ## The policy
 [demo/policy.json](demo/policy.json) is an example. Every field but the last two is required.
@@ -59,6 +59,22 @@ A release date is the first public day. One in the future holds if nothing else 
 can differ from its set's `access ends`, if it's shared or was public before the set was reopened.
 
 [NOTES.md](NOTES.md) has the finer rules, and says what to do if an older version's report is refused.
+
+## Saving the history
+**The safe ways are to append whole lines, or to write a new file in the same folder and rename it
+over the old one,** as `mv` does. Neither disturbs a run.
+
+`cp`, `>` and many editors save in place. If such a save begins while a run is reading the file, the
+run reports on one whole version, or prints no report and exits with 2. Then run it again. That's also
+so for the policy, the last report, and a history that's given as `- < FILE`.
+
+These can't be noticed, and can publish private data, since the run may get only part of a history:
+- A save in place that was already under way when the run began to read, or that never finished. The
+  file then looks like a shorter history, or an empty one.
+- A save that stalls when it has written at least the file's old length, with nothing changed in what
+  the run has read. That looks like appending.
+- Any save of a history that comes through a pipe, as in `cat FILE |`. The same goes for standard
+  input that has been partly read, or that's open for writing too.
 
 ## Programs and extensions
 **A program of 0 days, such as a survey, gives no exclusive access.** Its set holds nothing back, even
@@ -225,7 +241,8 @@ and `stet prove --list-claims` prints the claims themselves.
   each day, is compared with the library on random histories, even at the ends of the calendar.
 - **The rest of the command:** reading the policy, the history and the last report, choosing the day,
   printing tables, JSON or a refusal, and the exit codes. These have example tests. `--last-report` is
-  also tried on random pairs of runs, and random reports are written and read back.
+  also tried on random pairs of runs, and random reports are written and read back. Random edits of
+  the history are saved before each of a run's file operations.
 - **Some details of its answer:** the list of declined events, the reason that's given for a refused
   event or for a declined one that isn't an extension, the order of repeats and datasets, that no team
   or set is named twice in one list, and which reason is shown when two end a set's access on the

@@ -7,6 +7,7 @@ import printf
 import system
 import time
 import ./tables
+import ./whole_file
 
 // Replays a history of observations, and reports release dates, repeats and readers.
 data Options {
@@ -35,7 +36,7 @@ data History { events: List<Event> = [], lines: List<Int> = [] }
 
 fn read_history(file: cli.FileOrDash) -> History {
   var history = History {}, number = 0
-  io.reader_or_stdin(file.path()).each_line(line => {
+  whole_file.each_line(file.path(), line => {
     number += 1
     if line.trim().is_empty() { return }
     event = Event.parse(line) catch e {
@@ -52,7 +53,7 @@ fn read_history(file: cli.FileOrDash) -> History {
 }
 
 fn read_report(file: cli.File) -> Report {
-  source = io.read(file.path())
+  source = whole_file.read(file.path())
   saved = Replay.parse(source) catch e {
     fail BadInput { message: "last report: it isn't what --json prints: {e}" }
   }
@@ -74,7 +75,7 @@ fn replay_files(options: Options) -> Replay {
     }
   }
 
-  source = io.read(options.policy.path())
+  source = whole_file.read(options.policy.path())
   policy = Policy.parse(source) catch e { fail BadInput { message: "policy: {e}" } }
   history = read_history(options.history)
   today = options.today else time.date(Clock.now())

@@ -1166,3 +1166,27 @@ test "appending to the history never stops a run" with scenarios {
     }
   })
 }
+
+test "a last report that's saved during a run isn't mixed with the old one" with scenarios {
+  with_tool(() => {
+    report = run_with_file("history", long_history().join(""), "--json").stdout
+    (start, some(rest)) = report.cut_text(`{"teams":["red"]}`) else panic("it's all private")
+
+    // The two have their readers in the same places, so that a mix of them would be a report too.
+    before = start + `"everyone"       ` + rest
+    after =
+      start + `{"teams":["red"]}` + rest.replace(`{"teams":["red"]}`, `"everyone"       `) + " "
+    flags = "--last-report last"
+    whole = [run_with_file("last", before, flags), run_with_file("last", after, flags)]
+    for result in runs_with_change("last", before, flags, () => write_file("last", after)) {
+      expect whole.has(result) or is_unread(result)
+    }
+  })
+}
+
+test "a history may have a byte-order mark, CR LF and no last line ending" with scenarios {
+  history = "\u{feff}" + demo_history.trim().replace("\n", "\r\n")
+  with_tool(() => {
+    expect run_with_file("history", history) == CommandResult { stdout: demo_report }
+  })
+}

@@ -1190,3 +1190,30 @@ test "a history may have a byte-order mark, CR LF and no last line ending" with 
     expect run_with_file("history", history) == CommandResult { stdout: demo_report }
   })
 }
+
+// Set a has only x, which is public from 2026-01-02 unless it's extended.
+const x_history: List<Text> = [
+  line("2025-01-01", "link", `"set":"a","team":"red","observations":["x"]`),
+  line("2025-01-02", "delivery", `"observation":"x"`),
+]
+
+fn extension_on(date: Str, days: Int) -> Text {
+  line(date, "extend_access", "\"set\":\"a\",\"days\":{days}")
+}
+
+fn save_report(history: [Text], today: Str) {
+  write_file("last", run_with(demo_policy, history, "--today {today} --json").stdout)
+}
+
+fn run_checked(history: [Text], today: Str, policy: Str = demo_policy) -> CommandResult {
+  run_with(policy, history, "--today {today} --last-report last")
+}
+
+test "a history that has lost its last line can't publish data early" with scenarios {
+  with_tool(() => {
+    save_report(x_history + [extension_on("2025-12-01", 100)], "2026-01-09")
+    refused = run_checked(x_history, "2026-01-10")
+    expect refused.exit_code == 1 and refused.stdout == ""
+    expect refused.stderr.contains("x attempt 1")
+  })
+}

@@ -75,6 +75,21 @@ fn replay_files(options: Options) -> Replay {
     }
   }
 
+  // Nor one that shows as public, from before that one's day, what it showed as private.
+  claim if succeeds and options.last_report is not none {
+    any read_report(_) returned last {
+      every now in result.report.datasets {
+        if now.readers is :everyone and now.release < last.today {
+          every was in last.datasets {
+            if was.observation == now.observation and was.attempt == now.attempt {
+              was.readers is :everyone
+            }
+          }
+        }
+      }
+    }
+  }
+
   source = whole_file.read(options.policy.path())
   policy = Policy.parse(source) catch e { fail BadInput { message: "policy: {e}" } }
   history = read_history(options.history)

@@ -40,6 +40,9 @@
     complete.
 12. A run reports on one whole version of each of its files, or prints no report. README.md has the
     saves that can't be noticed.
+13. Given its last report, no run shows data as public from before that report's day, if that report
+    showed it as private. Under the same policy, adding events dated from that day on never counts as
+    releasing data too early.
 
 ## Other rules
 - The outer limit binds a finished set too, so one that finishes late gets only what's left of it.
@@ -84,6 +87,7 @@
 - A last report has to have the form that `--json` prints, with no unknown field. A dataset in it is
   public if its readers are "everyone", and is matched by its observation and attempt.
 - A last report may be for a later day than the run. Data that was released in between refuses it.
+- A dataset that the last report doesn't list is never too early, whatever its release date.
 - Data that an older version published, because a link of public data started the limit, can now work
   out as private. Given that version's report, the run is refused, and there are two ways out. A
   `waive_access` for the set keeps the data public, but gives up the set's other data too. Or, if the

@@ -109,18 +109,25 @@ A correction is declined for the first of these that applies:
 - `repeat_already_open`: the attempt's repeat is open, and the new cause earns nothing. **The team
   keeps the repeat that it asked for.** Enter the correction again once that's delivered or has failed.
 
-## Keeping public data public
-The command writes no file, so a late entry or a change of policy could make a run call data private
-that an earlier run published. To prevent that, give it `--last-report FILE`, where FILE is what the
+## Checking against the last report
+The command writes no file, so a late entry, a lost line or a change of policy could make a run
+contradict an earlier one. To prevent that, give it `--last-report FILE`, where FILE is what the
 earlier run printed with `--json`, in this version or an older one. **Without the option, nothing of
 this is checked.**
 
-If a dataset that's public in FILE would be private or missing, the run is refused. It exits with 1,
-prints no report, and names each such dataset on standard error. To go on, date the late event no
-earlier than FILE's day, or undo the change to the policy or the history. Nothing else is compared,
-and a run that's accepted prints just what it would without the option.
+A run that's refused exits with 1, prints no report, and says why on standard error. It names each
+dataset of these two kinds, in a list for each:
+- **Taken back:** it's public in FILE, and would be private or missing. To go on, date the late event
+  no earlier than FILE's day, or undo the change to the policy or the history.
+- **Released too early:** it's private in FILE, and would be public, with a release date before FILE's
+  day. Lines may be missing. To go on, restore them or the policy, date a late event no earlier than
+  FILE's day, or start a new last report if the earlier release is meant.
 
-Make the first last.json with `--json` alone. Then run this each day, and publish from last.json:
+Nothing else is compared, so **other lost lines go unnoticed.** If an extension's line is lost while
+the data would still be private without it, the run is accepted, and the data is published on the
+earlier date. A run that's accepted prints just what it would without the option.
+
+Make the first last.json, or start a new one, with `--json` alone. Then run this each day, and publish from last.json:
 
 ```sh
 tmp/main policy.json history.jsonl --json --last-report last.json > next.json &&
@@ -133,8 +140,8 @@ last.json, since the shell would empty it before it's read.
 ## The library
 Add it to a Stet project with `stet add PATH ops/embargo`, under any scope in place of `ops`.
 [embargo.stet](embargo.stet) lists what it offers. `replay(policy, events, today)` returns all that
-the command prints. `report.check_keeps_public(last)` is the check behind `--last-report`, and
-`Replay.parse` reads a saved report. To follow events as they come, keep an `Archive`, which refuses
+the command prints. `report.check_keeps_public(last)` and `report.check_none_early(last)` compare two
+reports as `--last-report` does, and `Replay.parse` reads a saved one. To follow events as they come, keep an `Archive`, which refuses
 to go back in time. This example needs a copy of demo/ in your project:
 
 ```stet
@@ -172,6 +179,11 @@ and `stet prove --list-claims` prints the claims themselves.
 - `check_keeps_public` fails exactly when a dataset that's public in the last report is private or
   missing in the new one, and lists just those. With `--last-report`, the command accepts no report
   that has such a dataset.
+
+**Private data isn't published by a slip (13)**
+- `check_none_early` fails exactly when a dataset that's private in the last report is public in the
+  new one from before the last one's day, and lists just those. With `--last-report`, the command
+  accepts no report that has such a dataset.
 
 **A set's access**
 - A set's period is the days of the program that its link named, or else `exclusive_days`, plus the

@@ -60,8 +60,10 @@ pub type DatasetRow = report.DatasetRow
 pub type Readers = report.Readers
 pub type Basis = linked_set.Basis
 
-// What `Report.check_keeps_public` fails with. `Replay.parse` reads a report that was saved.
+// What `Report.check_keeps_public` and `Report.check_none_early` fail with. `Replay.parse` reads a
+// report that was saved.
 pub type Withdrawal = report.Withdrawal
+pub type EarlyRelease = report.EarlyRelease
 
 // For following events as they come. A Dataset's dates are day numbers, as in `Date.day_number`.
 pub type Archive = archive.Archive

@@ -15,7 +15,7 @@ data Options {
   history: cli.FileOrDash,  // one JSON event on each line, or - for standard input
   today: time.Date?,        // the day to report on, if it isn't today in UTC
   json: Bool,               // print JSON in place of tables
-  last_report: cli.File?,   // an earlier run's JSON, whose public data has to stay public
+  last_report: cli.File?,   // an earlier run's JSON, which this run mustn't contradict
 }
 
 Options is cli.Cli {
@@ -28,8 +28,13 @@ Options is cli.Cli {
 // A file could be read, but it's wrong.
 type BadInput { message: Text }
 
-// The report for `today` would take back datasets that were public in the one for `last_day`.
-type Refusal { today: time.Date, last_day: time.Date, datasets: List<DatasetRow> }
+// The report for `today` contradicts the one for `last_day`.
+type Refusal {
+  today: time.Date,
+  last_day: time.Date,
+  withdrawn: List<DatasetRow> = [],  // public then, and private or missing now
+  early: List<DatasetRow> = [],      // private then, and now public from before that day
+}
 
 // `lines` has each event's line number, since blank lines are skipped.
 data History { events: List<Event> = [], lines: List<Int> = [] }
@@ -98,30 +103,52 @@ fn replay_files(options: Options) -> Replay {
     fail BadInput { message: "line {history.lines[e.position]}: {e.problem}" }
   }
 
-  if options.last_report is some(file) {
-    last = read_report(file)
-    replayed.report.check_keeps_public(last) catch e {
-      fail Refusal { today, last_day: last.today, datasets: e.datasets }
-    }
-  }
+  if options.last_report is some(file) { compare(replayed.report, read_report(file)) }
 
   replayed
 }
 
+// Makes both checks, so that one refusal names every dataset.
+fn compare(report: Report, last: Report) fails Refusal {
+  var refusal = Refusal { today: report.today, last_day: last.today }
+  report.check_keeps_public(last) catch e { refusal.withdrawn = e.datasets }
+  report.check_none_early(last) catch e { refusal.early = e.datasets }
+  if not refusal.withdrawn.is_empty() or not refusal.early.is_empty() { fail refusal }
+}
+
 // A log line would cut a long list short, so this is for `io.print_error`.
 fn Refusal.explain(self) -> Text {
-  var text = "the last report, of {@last_day}, showed these as public, and this run wouldn't:\n"
-  for row in @datasets {
-    text.add("  {printf.replace_control_chars(row.observation)} attempt {row.attempt}\n")
+  var lines = List<Text>()
+  if not @withdrawn.is_empty() {
+    lines.push("the last report, of {@last_day}, showed these as public, and this run wouldn't:")
+    lines.append(@withdrawn.map(list_item))
+    lines.push(
+      "To go on, date a late event no earlier than {@last_day}, "
+        + "or undo the change to the policy or the history."
+    )
+    if @today < @last_day {
+      lines.push("This run is for an earlier day, {@today}, so check that too.")
+    }
   }
 
-  text.add("To go on, date a late event no earlier than {@last_day}, ")
-  text.add("or undo the change to the policy or the history.")
-  if @today < @last_day {
-    text.add("\nThis run is for an earlier day, {@today}, so check that too.")
+  if not @early.is_empty() {
+    lines.push(
+      "the last report, of {@last_day}, showed these as private, "
+        + "and this run would release them before that day:"
+    )
+    lines.append(@early.map(list_item))
+    lines.push("Some lines may be missing from the history, or the policy may have changed.")
+    lines.push(
+      "To go on, restore the lines or the policy, date a late event no earlier than {@last_day}, "
+        + "or start a new last report if the earlier release is meant."
+    )
   }
 
-  text
+  lines.join("\n")
+}
+
+fn list_item(row: DatasetRow) -> Text {
+  "  {printf.replace_control_chars(row.observation)} attempt {row.attempt}"
 }
 
 fn main() -> u8 {

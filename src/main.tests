@@ -390,20 +390,33 @@ fn random_run(edit rng: random.Rng, events: [Event]) -> Text {
   "policy history --today {date_of(15 + rng.below(25))}"
 }
 
+data Listed { name: Text, release: Text, is_public: Bool }
+
 // Reads the JSON as a user would, without the library's types.
-fn public_in(printed: Str) -> List<Text> {
-  var public = List<Text>()
+fn datasets_in(printed: Str) -> List<Listed> {
+  var datasets = List<Listed>()
   document = json.parse(printed)
   for row in document.at("report").at("datasets").items() {
-    if row.at("readers").as_text() == "everyone" {
-      public.push("{row.at("observation").text()} attempt {row.at("attempt").int()}")
-    }
+    datasets.push(Listed {
+      name: "{row.at("observation").text()} attempt {row.at("attempt").int()}",
+      release: row.at("release").text(),
+      is_public: row.at("readers").as_text() == "everyone",
+    })
   }
 
-  public
+  datasets
 }
 
-test "whatever has changed, a run keeps public all that the last report did, or is refused" (
+// The datasets that a refusal lists under the line that has `heading`.
+fn named_under(refusal: Str, heading: Str) -> List<Text> {
+  (_, some(rest)) = refusal.cut_text(heading) else return []
+  rest.cut_text("To go on").0
+    .lines()
+    .filter_map(one => one.strip_prefix("  "))
+    .map(name => "{name}")
+}
+
+test "whatever has changed, a run is refused just if it takes data back or releases it early" (
   seed: u32,
   is_json: Bool,
 ) with scenarios {
@@ -412,18 +425,25 @@ test "whatever has changed, a run keeps public all that the last report did, or 
     events = random_events(edit rng)
     last = run_command("{random_run(edit rng, events)} --json").stdout
     write_file("last", last)
+    saved = json.parse(last)
+    last_day = saved.at("report").at("today").text()
 
     arguments = random_run(edit rng, events)
-    still_public = public_in(run_command("{arguments} --json").stdout)
-    lost = public_in(last).filter(dataset => not still_public.has(dataset))
+    before = datasets_in(last)
+    public = datasets_in(run_command("{arguments} --json").stdout).filter(now => now.is_public)
+    lost = before.filter(was => was.is_public and not public.any(now => now.name == was.name))
+    early = public.filter(now => {
+      now.release < last_day and before.any(was => was.name == now.name and not was.is_public)
+    })
+
     flags = if is_json { "--json" } else { "" }
     checked = run_command("{arguments} {flags} --last-report last")
-    if lost.is_empty() {
+    if lost.is_empty() and early.is_empty() {
       expect checked == CommandResult { stdout: run_command("{arguments} {flags}").stdout }
     } else {
       expect checked.exit_code == 1 and checked.stdout == ""
-      named = checked.stderr.lines().filter_map(one => one.strip_prefix("  "))
-      expect named.join("\n") == lost.join("\n")
+      expect named_under(checked.stderr, "showed these as public") == lost.map(was => was.name)
+      expect named_under(checked.stderr, "showed these as private") == early.map(now => now.name)
     }
   })
 }
@@ -1209,11 +1229,71 @@ fn run_checked(history: [Text], today: Str, policy: Str = demo_policy) -> Comman
   run_with(policy, history, "--today {today} --last-report last")
 }
 
+fn early_list(last_day: Str, dataset: Str) -> Text {
+  "the last report, of {last_day}, showed these as private, and this run would release them "
+    + "before that day:\n  {dataset}\n"
+    + "Some lines may be missing from the history, or the policy may have changed.\n"
+    + "To go on, restore the lines or the policy, date a late event no earlier than {last_day}, "
+    + "or start a new last report if the earlier release is meant."
+}
+
 test "a history that has lost its last line can't publish data early" with scenarios {
   with_tool(() => {
     save_report(x_history + [extension_on("2025-12-01", 100)], "2026-01-09")
-    refused = run_checked(x_history, "2026-01-10")
-    expect refused.exit_code == 1 and refused.stdout == ""
-    expect refused.stderr.contains("x attempt 1")
+    expect run_checked(x_history, "2026-01-10")
+      == complaint(early_list("2026-01-09", "x attempt 1"))
+  })
+}
+
+test "a lost line goes unnoticed if it moves no release to before the last report's day"
+    with scenarios {
+  with_tool(() => {
+    save_report(x_history + [extension_on("2025-12-01", 100)], "2025-12-10")
+    expect run_checked(x_history, "2025-12-11")
+      == CommandResult { stdout: run_with(demo_policy, x_history, "--today 2025-12-11").stdout }
+  })
+}
+
+test "a late waiver is refused until it's dated on the last report's day" with scenarios {
+  // The last report didn't list y, so its earlier release contradicts nothing.
+  survey = [
+    line(
+      "2025-05-01",
+      "link",
+      `"set":"deep","team":"blue","observations":["y"],"program":"survey"`,
+    ),
+    line("2025-06-01", "delivery", `"observation":"y"`),
+  ]
+
+  with_tool(() => {
+    save_report(x_history, "2025-06-10")
+    late = [line("2025-06-09", "waive_access", `"set":"a"`)]
+    expect run_checked(x_history + late, "2025-06-11")
+      == complaint(early_list("2025-06-10", "x attempt 1"))
+
+    redated = [line("2025-06-10", "waive_access", `"set":"a"`)]
+    expect run_checked(x_history + survey + redated, "2025-06-11").stdout.contains("""
+      x            1        good     2025-01-02  2025-06-10  everyone
+      y            1        good     2025-06-01  2025-06-01  everyone
+      """)
+  })
+}
+
+test "a shorter period can't publish data from before the last report's day" with scenarios {
+  with_tool(() => {
+    save_report(x_history, "2025-06-10")
+    expect run_checked(x_history, "2025-06-11", demo_policy.replace("365", "159")).exit_code == 0
+    expect run_checked(x_history, "2025-06-11", demo_policy.replace("365", "158"))
+      == complaint(early_list("2025-06-10", "x attempt 1"))
+  })
+}
+
+test "data that would be taken back and data that would be early get a list each" with scenarios {
+  waiver = line("2027-01-04", "waive_access", `"set":"pulsars"`)
+  with_tool(() => {
+    expect run_next_day(january_failure("2026-12-30", "m31") + [waiver]) == CommandResult {
+      exit_code: 1,
+      stderr: refusal(["m31 attempt 1"]).stderr + early_list("2027-01-05", "crab attempt 1") + "\n",
+    }
   })
 }

@@ -129,6 +129,54 @@ spec fn shows_public(rows: [DatasetRow], observation: Name, attempt: Int) -> Boo
   }
 }
 
+// The rows of a report whose datasets are public too early for the report before it.
+pub data EarlyRelease { datasets: List<DatasetRow> }
+
+// Checks that nothing that `last` showed as private is now public from before `last`'s day.
+pub fn Report.check_none_early(self, last: Report) fails EarlyRelease {
+  claim succeeds == every row in @datasets { not is_early(row, last) }
+  claim if fails early {
+    every row: DatasetRow {
+      early.datasets.has(row) == (@datasets.has(row) and is_early(row, last))
+    }
+  }
+
+  private = private_datasets(last.datasets)
+  datasets = @datasets.filter(row => {
+    row.readers is :everyone
+      and row.release < last.today
+      and private.has((row.observation, row.attempt))
+  })
+
+  if not datasets.is_empty() { fail EarlyRelease { datasets } }
+}
+
+fn private_datasets(rows: [DatasetRow]) -> Set<(Name, Int)> {
+  claim every name: Name, attempt: Int {
+    result.has((name, attempt)) == shows_private(rows, name, attempt)
+  }
+
+  var private = Set<(Name, Int)>()
+  for row in rows {
+    if row.readers is :teams(_) { private.add((row.observation, row.attempt)) }
+  }
+
+  private
+}
+
+// The row has its dataset public from before the day on which `last` showed it as private.
+pub spec fn is_early(row: DatasetRow, last: Report) -> Bool {
+  row.readers is :everyone
+    and row.release < last.today
+    and shows_private(last.datasets, row.observation, row.attempt)
+}
+
+spec fn shows_private(rows: [DatasetRow], observation: Name, attempt: Int) -> Bool {
+  any row in rows {
+    row.observation == observation and row.attempt == attempt and row.readers is not :everyone
+  }
+}
+
 spec fn is_earned(archive: Archive, row: RepeatRow) -> Bool {
   archive.observations.get(row.observation) is some(observation)
     and observation.attempts.get(row.attempt - 2) is some(attempt)

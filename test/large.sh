@@ -68,7 +68,15 @@ awk 'BEGIN {
   }
 }' >> extended.jsonl
 
-"$PROGRAM" programs.json extended.jsonl --today 2026-04-01 --last-report last.json > report
+# The last report had the surveys' data as private, so that can't now be public from its delivery.
+code=0
+"$PROGRAM" programs.json extended.jsonl --today 2026-04-01 --last-report last.json \
+  > checked 2> report || code=$?
+[ "$code" = 1 ] && [ ! -s checked ] || { echo "expected a refusal, but got code $code"; exit 1; }
+expect_lines 50000 '^  o[0-9]* attempt 1$'
+expect_lines 0 'showed these as public'
+
+"$PROGRAM" programs.json extended.jsonl --today 2026-04-01 > report
 expect_lines 50 'small  *210  *30$'
 expect_lines 50 "1 more day  *that's more than the policy allows$"
 expect_lines 50 'unfinished  2025-01-01 *no period$'

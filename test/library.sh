@@ -74,6 +74,8 @@ test "a report can be checked against one that was saved" {
   next = embargo.replay(longer, history(), day(32)).report
   expect next.check_keeps_public(last) fails withdrawal
     and withdrawal == embargo.Withdrawal { datasets: last.datasets }
+  expect last.check_none_early(next) fails early
+    and early == embargo.EarlyRelease { datasets: last.datasets }
 }
 
 test "a set can have a program, and be extended" {

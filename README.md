@@ -184,6 +184,8 @@ and `stet prove --list-claims` prints the claims themselves.
 - `check_none_early` fails exactly when a dataset that's private in the last report is public in the
   new one from before the last one's day, and lists just those. With `--last-report`, the command
   accepts no report that has such a dataset.
+- Under the same policy, no dataset is too early if the history before the last report's day is
+  unchanged. Events from that day on can be added anywhere, and the new report can be for any day.
 
 **A set's access**
 - A set's period is the days of the program that its link named, or else `exclusive_days`, plus the

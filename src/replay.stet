@@ -8,7 +8,7 @@ import ./history { Action, Event }
 import ./observation { Declined }
 import ./policy { Policy }
 import ./recording { delivered_on, fits }
-import ./report { Report }
+import ./report { Report, is_early }
 
 pub data Replay { report: Report, declined: List<DeclinedEvent> }
 pub data DeclinedEvent { date: time.Date, action: Action, reason: Declined }
@@ -81,6 +81,44 @@ pub proof fn later_report_keeps_public(
     later_events_keep_public(policy, history, today, longer, later)
     reports_keep_public(was, now)
   }
+}
+
+// If two histories have the same `past` before a report's day, nothing counts as released too
+// early. So events from that day on can be added anywhere, and the next report can be for any day.
+pub proof fn same_past_releases_none_early(
+  policy: Policy,
+  past: [Event],
+  history: [Event],
+  today: time.Date,
+  other: [Event],
+  other_day: time.Date,
+) {
+  require every event in past { event.date < today }
+  require continues(past, history, today), continues(past, other, today)
+
+  claim if replay(policy, history, today) returns first
+      and replay(policy, other, other_day) returns second {
+    every row in second.report.datasets { not is_early(row, first.report) }
+  }
+
+  if is_in_order(history)
+      and archive_on(policy, history, today) is some(was)
+      and archive_on(policy, other, other_day) is some(now) {
+    later_events_release_nothing_earlier(policy, past, other, today, other_day)
+    if other_day < today {
+      later_events_keep_public(policy, past, other_day, history, today)
+    } else {
+      past_is_the_same(policy, past, today, other_day)
+      later_events_keep_public(policy, past, today, history, today)
+    }
+
+    reports_release_none_early(was, now)
+  }
+}
+
+// The history is `past`, and then only events of `day` or later.
+spec fn continues(past: [Event], history: [Event], day: time.Date) -> Bool {
+  past.is_prefix_of(history) and every at in past.size..history.size { history[at].date >= day }
 }
 
 spec fn keeps_public(first: Report, second: Report) -> Bool {

@@ -1,4 +1,4 @@
-// The lemmas behind `later_report_keeps_public`.
+// The lemmas behind `later_report_keeps_public` and `same_past_releases_none_early`.
 part of replay
 
 proof fn later_events_keep_public(
@@ -60,5 +60,52 @@ proof fn reports_keep_public(was: Archive, now: Archive) {
     prove every row in first.datasets {
       if row.readers is :everyone { delivered_on(now, row.observation, row.attempt) is not none }
     }
+  }
+}
+
+proof fn later_events_release_nothing_earlier(
+  policy: Policy,
+  past: [Event],
+  history: [Event],
+  day: time.Date,
+  today: time.Date,
+) {
+  require continues(past, history, day)
+  decreases history.size
+
+  claim if archive_after(policy, history, today) is some(now) {
+    archive_after(policy, past, today) is some(was) and had_releases(was, now, day.day_number() - 1)
+  }
+
+  if history.size > past.size {
+    later_events_release_nothing_earlier(policy, past, history[..history.size - 1], day, today)
+    if archive_after(policy, history[..history.size - 1], today) is some(before) {
+      event_releases_nothing_earlier(before, history[history.size - 1], day.day_number() - 1)
+    }
+  }
+}
+
+proof fn event_releases_nothing_earlier(was: Archive, event: Event, day: Int) {
+  require day < event.date.day_number()
+
+  claim if recorded(was, event) is some(now) { had_releases(was, now, day) }
+}
+
+// Each dataset that `now` has released by `day` is in `was` too, with the same dates.
+spec fn had_releases(was: Archive, now: Archive, day: Int) -> Bool {
+  every name, observation in now.observations {
+    every at, attempt in observation.attempts {
+      if attempt.dataset is some(dataset) and dataset.release <= day {
+        was.observations.get(name)?.attempts.get(at)?.dataset == dataset
+      }
+    }
+  }
+}
+
+proof fn reports_release_none_early(was: Archive, now: Archive) {
+  require had_releases(was, now, min(was.today - 1, now.today))
+
+  claim if Report.of(was) returns first and Report.of(now) returns second {
+    every row in second.datasets { not is_early(row, first) }
   }
 }

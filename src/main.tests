@@ -1297,3 +1297,12 @@ test "data that would be taken back and data that would be early get a list each
     }
   })
 }
+
+test "an extension with a mistyped year stops the run, and isn't skipped" with scenarios {
+  with_tool(() => {
+    save_report(x_history, "2026-01-01")
+    refused = run_checked(x_history + [extension_on("2052-12-01", 100)], "2026-01-02")
+    expect refused.exit_code == 1 and refused.stdout == ""
+    expect refused.stderr.contains("line 3") and refused.stderr.contains("2052-12-01")
+  })
+}

@@ -95,6 +95,18 @@ fn replay_files(options: Options) -> Replay {
     }
   }
 
+  // Nor one that has skipped an event from more than a day after both reports.
+  claim if succeeds and options.last_report is not none {
+    any read_report(_) returned last {
+      any read_history(_) returned history {
+        every event in history.events {
+          event.date.day_number() - result.report.today.day_number() <= 1
+            or event.date.day_number() - last.today.day_number() <= 1
+        }
+      }
+    }
+  }
+
   source = whole_file.read(options.policy.path())
   policy = Policy.parse(source) catch e { fail BadInput { message: "policy: {e}" } }
   history = read_history(options.history)

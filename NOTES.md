@@ -43,6 +43,8 @@
 13. Given its last report, no run shows data as public from before that report's day, if that report
     showed it as private. Under the same policy, adding events dated from that day on never counts as
     releasing data too early.
+14. Given its last report, no run skips an event that's dated more than one day after both its own day
+    and that report's. It stops instead.
 
 ## Other rules
 - The outer limit binds a finished set too, so one that finishes late gets only what's left of it.
@@ -87,6 +89,8 @@
 - A last report has to have the form that `--json` prints, with no unknown field. A dataset in it is
   public if its readers are "everyone", and is matched by its observation and attempt.
 - A last report may be for a later day than the run. Data that was released in between refuses it.
+- An event that's too far ahead for the last report is reported before any that doesn't fit the
+  history, or is out of order.
 - A dataset that the last report doesn't list is never too early, whatever its release date.
 - Data that an older version published, because a link of public data started the limit, can now work
   out as private. Given that version's report, the run is refused, and there are two ways out. A

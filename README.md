@@ -39,7 +39,7 @@ for the other teams too, even when the set whose limit has passed finished long 
 ## The history
 Each line is a JSON event with a `date` and a `type`, as in [demo/history.jsonl](demo/history.jsonl).
 Events have to be in date order, and those on one day take effect in the order of their lines. Those
-after `--today` are checked only for their form and order.
+after `--today` are checked only for their form and order, unless `--last-report` is given.
 
 | `type` | Fields | Meaning |
 |-|-|-|
@@ -115,8 +115,11 @@ contradict an earlier one. To prevent that, give it `--last-report FILE`, where 
 earlier run printed with `--json`, in this version or an older one. **Without the option, nothing of
 this is checked.**
 
-A run that's refused exits with 1, prints no report, and says why on standard error. It names each
-dataset of these two kinds, in a list for each:
+A run that's refused exits with 1, prints no report, and says why on standard error. First, an event
+that's dated more than one day after both the run's day and FILE's is taken for a mistake, such as a
+mistyped year. The first one's line and date are given. The spare day allows for time zones.
+
+Otherwise the datasets are compared. Those of these two kinds are named, in a list for each:
 - **Taken back:** it's public in FILE, and would be private or missing. To go on, date the late event
   no earlier than FILE's day, or undo the change to the policy or the history.
 - **Released too early:** it's private in FILE, and would be public, with a release date before FILE's
@@ -180,12 +183,14 @@ and `stet prove --list-claims` prints the claims themselves.
   missing in the new one, and lists just those. With `--last-report`, the command accepts no report
   that has such a dataset.
 
-**Private data isn't published by a slip (13)**
+**Slips that would publish private data**
 - `check_none_early` fails exactly when a dataset that's private in the last report is public in the
   new one from before the last one's day, and lists just those. With `--last-report`, the command
-  accepts no report that has such a dataset.
+  accepts no report that has such a dataset (13).
 - Under the same policy, no dataset is too early if the history before the last report's day is
   unchanged. Events from that day on can be added anywhere, and the new report can be for any day.
+- With `--last-report`, the command accepts no history with an event that's more than a day after both
+  reports' days (14). That it allows the spare day is only tested.
 
 **A set's access**
 - A set's period is the days of the program that its link named, or else `exclusive_days`, plus the

@@ -57,6 +57,16 @@ fn read_history(file: cli.FileOrDash) -> History {
   history
 }
 
+// Stops at an event that's too far ahead to be real. The spare day allows for time zones.
+fn History.check_dates(self, today: time.Date, last_day: time.Date) fails BadInput {
+  latest = max(today.day_number(), last_day.day_number()) + 1
+  at = @events.find_where(event => event.date.day_number() > latest) else return
+  fail BadInput {
+    message: "line {@lines[at]}: {@events[at].date} is more than a day after both this run's day, "
+      + "{today}, and the last report's, {last_day}",
+  }
+}
+
 fn read_report(file: cli.File) -> Report {
   source = whole_file.read(file.path())
   saved = Replay.parse(source) catch e {
@@ -111,11 +121,15 @@ fn replay_files(options: Options) -> Replay {
   policy = Policy.parse(source) catch e { fail BadInput { message: "policy: {e}" } }
   history = read_history(options.history)
   today = options.today else time.date(Clock.now())
+  last_report = if options.last_report is some(file) { read_report(file) } else { none }
+
+  // This comes first, since the replay would blame the line after a mistyped year.
+  if last_report is some(last) { history.check_dates(today, last.today) }
   replayed = replay(policy, history.events, today) catch e {
     fail BadInput { message: "line {history.lines[e.position]}: {e.problem}" }
   }
 
-  if options.last_report is some(file) { compare(replayed.report, read_report(file)) }
+  if last_report is some(last) { compare(replayed.report, last) }
 
   replayed
 }

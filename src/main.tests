@@ -2,7 +2,7 @@
 import embargo { Archive, Name, Sharing }
 import random
 import sim
-import server/scenarios { CommandResult, run_command, start_command, write_file }
+import server/scenarios { CommandResult, read_file, run_command, start_command, write_file }
 import ./days { date_of }
 import ./helpers {
   correct_cause, delivery, extend_access, failure, link, request_repeat, short_policy, waive_access,
@@ -407,6 +407,15 @@ fn datasets_in(printed: Str) -> List<Listed> {
   datasets
 }
 
+fn day_in(printed: Str) -> Text {
+  document = json.parse(printed)
+  document.at("report").at("today").text()
+}
+
+fn day_before(date: Str) -> Text {
+  "{date_of(json.decode<time.Date>("\"{date}\"").day_number() - 1)}"
+}
+
 // The datasets that a refusal lists under the line that has `heading`.
 fn named_under(refusal: Str, heading: Str) -> List<Text> {
   (_, some(rest)) = refusal.cut_text(heading) else return []
@@ -416,7 +425,7 @@ fn named_under(refusal: Str, heading: Str) -> List<Text> {
     .map(name => "{name}")
 }
 
-test "whatever has changed, a run is refused just if it takes data back or releases it early" (
+test "whatever has changed, a run is refused just for a far date, or data that's taken back or early" (
   seed: u32,
   is_json: Bool,
 ) with scenarios {
@@ -425,12 +434,15 @@ test "whatever has changed, a run is refused just if it takes data back or relea
     events = random_events(edit rng)
     last = run_command("{random_run(edit rng, events)} --json").stdout
     write_file("last", last)
-    saved = json.parse(last)
-    last_day = saved.at("report").at("today").text()
 
     arguments = random_run(edit rng, events)
+    unchecked = run_command("{arguments} --json").stdout
+    (last_day, today) = (day_in(last), day_in(unchecked))
+    dates = (read_file("history") else panic("it was written")).lines().map(one => "{one[9..19]}")
+    far = dates.find_where(date => day_before(date) > last_day and day_before(date) > today)
+
     before = datasets_in(last)
-    public = datasets_in(run_command("{arguments} --json").stdout).filter(now => now.is_public)
+    public = datasets_in(unchecked).filter(now => now.is_public)
     lost = before.filter(was => was.is_public and not public.any(now => now.name == was.name))
     early = public.filter(now => {
       now.release < last_day and before.any(was => was.name == now.name and not was.is_public)
@@ -438,7 +450,9 @@ test "whatever has changed, a run is refused just if it takes data back or relea
 
     flags = if is_json { "--json" } else { "" }
     checked = run_command("{arguments} {flags} --last-report last")
-    if lost.is_empty() and early.is_empty() {
+    if far is some(at) {
+      expect checked == too_far(at + 1, dates[at], today, last_day)
+    } else if lost.is_empty() and early.is_empty() {
       expect checked == CommandResult { stdout: run_command("{arguments} {flags}").stdout }
     } else {
       expect checked.exit_code == 1 and checked.stdout == ""
@@ -1298,11 +1312,50 @@ test "data that would be taken back and data that would be early get a list each
   })
 }
 
+fn too_far(line_number: Int, date: Str, today: Str, last_day: Str) -> CommandResult {
+  complaint(
+    "line {line_number}: {date} is more than a day after both this run's day, {today}, "
+      + "and the last report's, {last_day}"
+  )
+}
+
 test "an extension with a mistyped year stops the run, and isn't skipped" with scenarios {
+  // Neither a later line, which is then out of order, nor an early release is blamed instead.
+  later: List<Text> = each([], [extension_on("2025-12-02", 1)], [extension_on("2062-12-01", 1)])
+  last_day = each("2026-01-01", "2026-01-09")
   with_tool(() => {
-    save_report(x_history, "2026-01-01")
-    refused = run_checked(x_history + [extension_on("2052-12-01", 100)], "2026-01-02")
-    expect refused.exit_code == 1 and refused.stdout == ""
-    expect refused.stderr.contains("line 3") and refused.stderr.contains("2052-12-01")
+    save_report(x_history + [extension_on("2025-12-01", 100)], last_day)
+    expect run_checked(x_history + [extension_on("2052-12-01", 100)] + later, "2026-01-02")
+      == too_far(3, "2052-12-01", "2026-01-02", last_day)
+  })
+}
+
+test "an event may be one day after the later of the run's day and the last report's"
+    with scenarios {
+  (last_day, today) = each(("2025-06-10", "2025-06-11"), ("2025-06-11", "2025-06-05"))
+  history = x_history + [extension_on("2025-06-12", 10)]
+  with_tool(() => {
+    save_report(x_history, last_day)
+    expect run_checked(history, today)
+      == CommandResult { stdout: run_with(demo_policy, x_history, "--today {today}").stdout }
+    expect run_checked(history + ["", extension_on("2025-06-13", 20)], today)
+      == too_far(5, "2025-06-13", today, last_day)
+  })
+}
+
+test "without a last report, an event in the far future is still skipped" with scenarios {
+  with_tool(() => {
+    expect run_with(
+      demo_policy,
+      x_history + [extension_on("2052-12-01", 100)],
+      "--today 2026-01-02",
+    ) == CommandResult { stdout: run_with(demo_policy, x_history, "--today 2026-01-02").stdout }
+  })
+}
+
+test "a run can be checked on the calendar's last day" with scenarios {
+  with_tool(() => {
+    save_report(x_history, "9999-12-31")
+    expect run_checked(x_history, "9999-12-31").exit_code == 0
   })
 }

@@ -33,6 +33,7 @@ import ./schedule {
 pub type Archive {
   pub readonly policy: Policy,
   pub readonly today: Day,
+  pub readonly real_day: Day? = none,  // none until the caller says what day it really is
   internal readonly sets: Map<Name, LinkedSet> = Map(),
   internal readonly observations: Map<Name, Observation> = Map(),
 }
@@ -132,6 +133,9 @@ pub fn Archive.new(policy: Policy) -> Archive {
 
   Archive { policy, today: first_day }
 }
+
+// Says what day it really is, in place of any day that was given before. It lets no time pass.
+pub fn Archive.set_real_day(edit self, date: time.Date) { @real_day = date.day_number() }
 
 // Lets time pass. It never runs backward, since that could make public data private.
 pub fn Archive.advance(edit self, date: time.Date) fails Problem {

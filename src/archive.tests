@@ -166,6 +166,15 @@ test "an event that doesn't fit the history changes nothing" {
   expect archive == before
 }
 
+test "an event after the real day is refused, and publishes nothing, even if it would be declined" {
+  var archive = after([delivery(1, "x")])
+  archive.set_real_day(date_of(5))
+  before = copy archive
+  expect archive.record(delivery(10_000, "x")) fails _
+  expect archive == before and not archive.may_read("blue", "x", 1)
+  expect archive.record(delivery(5, "y")) is none
+}
+
 test "a release can fall on the calendar's last day" {
   expect after([delivery(last_day - 30, "x")]).release("x") == last_day
 }

@@ -40,6 +40,11 @@ pub type Archive {
   // Data that has become public never becomes private again.
   claim every method { @keeps_public(old self) }
 
+  // Nothing takes it past the day that it really is.
+  claim every method {
+    if @real_day is some(day) { @today <= max(day, old @today) }
+  }
+
   // An observation is repeated only for a cause that qualifies, and that stays so while the repeat
   // is open.
   claim every _, observation in @observations { observation.has_only_earned_repeats(@policy) }
@@ -135,12 +140,18 @@ pub fn Archive.new(policy: Policy) -> Archive {
 }
 
 // Says what day it really is, in place of any day that was given before. It lets no time pass.
-pub fn Archive.set_real_day(edit self, date: time.Date) { @real_day = date.day_number() }
+pub fn Archive.set_real_day(edit self, date: time.Date) {
+  claim @real_day == date.day_number() and @today == old @today
+  claim identical(@sets, old @sets) and identical(@observations, old @observations)
+
+  @real_day = date.day_number()
+}
 
 // Lets time pass. It never runs backward, since that could make public data private.
 pub fn Archive.advance(edit self, date: time.Date) fails Problem {
   claim succeeds == (date.day_number() >= old @today)
   claim @today == max(date.day_number(), old @today)
+  claim @real_day == old @real_day
   claim identical(@sets, old @sets) and identical(@observations, old @observations)
   claim publishes_nothing_early(old self, self) by { due_releases_are_not_early(old self, self) }
 
@@ -160,6 +171,7 @@ pub fn Archive.record(edit self, event: Event) -> Declined? fails Problem {
 
   claim if succeeds and result is none { took_effect(old self, self, event.action) }
   claim if fails { identical(self, old self) }
+  claim @real_day == old @real_day
   claim if succeeds and result is not none {
     identical(@sets, old @sets) and identical(@observations, old @observations)
   }

@@ -45,6 +45,8 @@
     releasing data too early.
 14. Given its last report, no run skips an event that's dated more than one day after both its own day
     and that report's. It stops instead.
+15. Once I've told an archive what day it really is, no event takes it past that day. An event after
+    it is refused, and changes nothing, not even the archive's day.
 
 ## Other rules
 - The outer limit binds a finished set too, so one that finishes late gets only what's left of it.
@@ -86,6 +88,8 @@
   day released.
 - A delivery starts a set's outer limit even if that data is public at once. A declined one doesn't.
 - An event is refused if the outer limit or the time to ask, counted from it, would pass 9999-12-31.
+- An archive has no spare day after the real day. The real day can be moved back, as to mend a slip.
+  If the archive is then past it, every event is refused until the real day catches up.
 - A last report has to have the form that `--json` prints, with no unknown field. A dataset in it is
   public if its readers are "everyone", and is matched by its observation and attempt.
 - A last report may be for a later day than the run. Data that was released in between refuses it.

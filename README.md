@@ -145,7 +145,11 @@ Add it to a Stet project with `stet add PATH ops/embargo`, under any scope in pl
 [embargo.stet](embargo.stet) lists what it offers. `replay(policy, events, today)` returns all that
 the command prints. `report.check_keeps_public(last)` and `report.check_none_early(last)` compare two
 reports as `--last-report` does, and `Replay.parse` reads a saved one. To follow events as they come, keep an `Archive`, which refuses
-to go back in time. This example needs a copy of demo/ in your project:
+to go back in time.
+
+**Tell an `Archive` what day it really is,** by `set_real_day`, and again as each day begins. `record`
+and `advance` then refuse any later date, and change nothing. Otherwise it believes every event's date,
+so one mistyped year publishes all of its data. This example needs a copy of demo/ in your project:
 
 ```stet
 import ops/embargo { Archive, Event, Policy, Report }
@@ -155,10 +159,12 @@ const policy_json: Str = embed "../demo/policy.json"
 const history_json: Str = embed "../demo/history.jsonl"
 
 fn main() {
+  today = time.Date.of(2027, 1, 9) else panic("that's a date")  // or time.date(Clock.now())
   var archive = Archive.new(Policy.parse(policy_json))
+  archive.set_real_day(today)
   for line in history_json.lines() { _ = archive.record(Event.parse(line)) }
 
-  archive.advance(time.Date.of(2027, 1, 9) else panic("that's a date"))
+  archive.advance(today)
   Console.print("{archive.may_read("bell", "m32", 1)}")  // false
   Console.print("{Report.of(archive).repeats.size}")  // 2
 }
@@ -191,6 +197,8 @@ and `stet prove --list-claims` prints the claims themselves.
   unchanged. Events from that day on can be added anywhere, and the new report can be for any day.
 - With `--last-report`, the command accepts no history with an event that's more than a day after both
   reports' days (14). That it allows the spare day is only tested.
+- Once an `Archive` has been told the real day, nothing takes it past that day, or any further if it's
+  past it already. Only `set_real_day` changes that day (15).
 
 **A set's access**
 - A set's period is the days of the program that its link named, or else `exclusive_days`, plus the
@@ -223,8 +231,9 @@ and `stet prove --list-claims` prints the claims themselves.
 - `may_read` is true exactly for a dataset that's public or is in one of the team's sets (4).
 
 **Events,** for `Archive.record`
-- It refuses just the events that are backdated, are too near the year 9999, or name something
-  wrongly. A refused event changes nothing, and a declined one changes no set or observation (7).
+- It refuses just the events that are backdated, are after the real day, are too near the year 9999,
+  or name something wrongly. A refused event changes nothing, and a declined one changes no set or
+  observation (7).
 - It declines just these:
   - a second delivery, failure report or waiver
   - a request or waiver of a repeat that isn't owed to the set, or a request for one that's open
@@ -237,7 +246,7 @@ and `stet prove --list-claims` prints the claims themselves.
 - An observation has at most one open repeat. A repeat is granted only after a failure whose cause
   qualifies, and that cause qualifies for as long as the repeat is open (3).
 - If a set asks in time for a repeat that it has earned and hasn't waived, that repeat is then open,
-  unless the request is backdated or too near the year 9999 (6).
+  unless the request is backdated, after the real day or too near the year 9999 (6).
 - A repeat stays owed to a set until that set waives it, or the repeat is delivered or fails. One that
   nobody has asked for also ends after its last day, or with a correction to a cause that earns
   nothing. No other event brings that last day forward (6).

@@ -21,9 +21,9 @@ import ./outer_limits {
 }
 import ./policy { Name, Policy }
 import ./recording {
-  effect_loses_no_repeat, fits, has_effect, has_no_access, has_open_repeat, has_the_attempts,
-  has_the_limits, has_the_periods, has_the_sets, has_the_waivers, is_in_calendar, is_owed,
-  is_private, loses_no_repeat, names_fit, took_effect,
+  can_reach, effect_loses_no_repeat, fits, has_effect, has_no_access, has_open_repeat,
+  has_the_attempts, has_the_limits, has_the_periods, has_the_sets, has_the_waivers, is_in_calendar,
+  is_owed, is_private, loses_no_repeat, names_fit, took_effect,
 }
 import ./schedule {
   Observations, Sets, are_joined, delays_at_most, is_completion, is_scheduled,
@@ -106,6 +106,7 @@ pub spec fn Archive.keeps_public(self, was: Archive) -> Bool {
 // Why an event doesn't fit the history so far.
 pub type Problem =
   | backdated(reached: time.Date)
+  | in_the_future(real_day: time.Date)
   | past_the_calendar
   | set_exists(set: Name)
   | listed_twice(observation: Name)
@@ -120,6 +121,7 @@ pub Problem is Shown {
   fn text(self) -> Text {
     match self {
       :backdated(reached) => "the history has already reached {reached}"
+      :in_the_future(real_day) => "it's only {real_day}"
       :past_the_calendar => "the policy's limits would run past the year 9999"
       :set_exists(set) => "set {set} already exists"
       :listed_twice(name) => "observation {name} is listed twice"
@@ -135,11 +137,13 @@ pub Problem is Shown {
 
 pub fn Archive.new(policy: Policy) -> Archive {
   claim identical(result.policy, policy) and result.today == first_day and result.sets.is_empty()
+  claim result.real_day is none
 
   Archive { policy, today: first_day }
 }
 
-// Says what day it really is, in place of any day that was given before. It lets no time pass.
+// Says what day it really is, in place of any day that was given before. From then on, `record` and
+// `advance` refuse any later date. It lets no time pass, so earlier events can still be recorded.
 pub fn Archive.set_real_day(edit self, date: time.Date) {
   claim @real_day == date.day_number() and @today == old @today
   claim identical(@sets, old @sets) and identical(@observations, old @observations)
@@ -147,15 +151,17 @@ pub fn Archive.set_real_day(edit self, date: time.Date) {
   @real_day = date.day_number()
 }
 
-// Lets time pass. It never runs backward, since that could make public data private.
+// Lets time pass. It never runs backward, since that could make public data private, and never
+// past the real day, since that could make private data public.
 pub fn Archive.advance(edit self, date: time.Date) fails Problem {
-  claim succeeds == (date.day_number() >= old @today)
-  claim @today == max(date.day_number(), old @today)
+  claim succeeds == can_reach(old self, date.day_number())
+  claim @today == if succeeds { date.day_number() } else { old @today }
   claim @real_day == old @real_day
   claim identical(@sets, old @sets) and identical(@observations, old @observations)
   claim publishes_nothing_early(old self, self) by { due_releases_are_not_early(old self, self) }
 
   if date.day_number() < @today { fail :backdated(date_of(@today)) }
+  if @real_day is some(day) and date.day_number() > day { fail :in_the_future(date_of(day)) }
   @today = date.day_number()
 }
 

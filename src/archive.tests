@@ -170,9 +170,23 @@ test "an event after the real day is refused, and publishes nothing, even if it 
   var archive = after([delivery(1, "x")])
   archive.set_real_day(date_of(5))
   before = copy archive
-  expect archive.record(delivery(10_000, "x")) fails _
+  expect archive.record(delivery(each(6, 10_000), each("x", "y"))) fails :in_the_future(day)
+    and day == date_of(5)
+  expect archive.advance(date_of(6)) fails :in_the_future(_)
   expect archive == before and not archive.may_read("blue", "x", 1)
   expect archive.record(delivery(5, "y")) is none
+}
+
+test "the real day can be moved either way, and lets no time pass" {
+  var archive = after([delivery(1, "x"), delivery(2, "y")])
+  archive.set_real_day(date_of(10_000))
+  expect archive.today == 2 and not archive.may_read("blue", "x", 1)
+
+  // An archive that's already past it takes nothing more until it catches up.
+  archive.set_real_day(date_of(1))
+  expect archive.record(waive_access(2, "a")) fails :in_the_future(_)
+  archive.set_real_day(date_of(2))
+  expect archive.record(waive_access(2, "a")) is none
 }
 
 test "a release can fall on the calendar's last day" {

@@ -315,6 +315,7 @@ test "the library agrees with the model after every event and on every day" (
   extension_days: Span,
   shared_release: Sharing,
   era: Era,
+  knows_real_day: Bool,
 ) {
   var rng = random.new(seed)
   outer_limit_days = exclusive_days + extra_days
@@ -345,9 +346,17 @@ test "the library agrees with the model after every event and on every day" (
     if rng.below(3) == 0 and model.today < last_day {
       daily_reports.push(Report.of(archive))
       model.next_day()
+      if knows_real_day { archive.set_real_day(date_of(model.today)) }
       archive.advance(date_of(model.today))
     } else {
       event = random_event(edit rng, model)
+
+      // The model never sees the mistyped event, so it has to change nothing.
+      if archive.real_day is not none and model.today < last_day {
+        mistyped = date_of(min(model.today + 1 + rng.below(40), last_day))
+        expect archive.record(Event { ..event, date: mistyped }) fails _
+      }
+
       has_effect: Bool? = {
         outcome = archive.record(event)
         if outcome is some(reason) {

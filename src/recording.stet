@@ -11,9 +11,14 @@ pub spec fn fits(archive: Archive, event: Event) -> Bool {
   is_in_calendar(archive, event.date.day_number()) and names_fit(archive, event.action)
 }
 
-// The day isn't backdated, or so late that the policy's limits would pass the year 9999.
+// The day isn't backdated, or after the real day.
+pub spec fn can_reach(archive: Archive, day: Day) -> Bool {
+  day >= archive.today and if archive.real_day is some(real) { day <= real }
+}
+
+// Nor is it so late that the policy's limits would pass the year 9999.
 pub spec fn is_in_calendar(archive: Archive, day: Day) -> Bool {
-  day >= archive.today
+  can_reach(archive, day)
     and day + archive.policy.outer_limit_days <= last_day
     and day + archive.policy.request_days <= last_day
 }

@@ -131,6 +131,9 @@ test "an archive follows events as they come" {
   archive.advance(day(31))
   expect archive.may_read("green", "x", 1)
   expect archive.advance(day(30)) fails embargo.Problem.backdated(_)
+  archive.set_real_day(day(31))
+  expect archive.record(embargo.Event { ..history()[2], date: day(32) })
+    fails embargo.Problem.in_the_future(_)
 }
 END
 

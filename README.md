@@ -170,11 +170,15 @@ fn main() {
 }
 ```
 
-A history of 200,000 observations in sets of 1,000 takes about 1 s and 180 MB. An event can cost as
-much as the size of its sets, plus a look at each set that shares one of their private observations.
-So one set of 20,000 that's delivered in reverse order takes about 4 s, and 20,000 sets that are
-completed or extended one by one, while they all share five private observations, take 20 to 40 s. A
-last report can be of any size that fits in memory, and checking it adds little time.
+## Speed
+A history of 200,000 observations in sets of 1,000 takes about 1 s and 180 MB. A delivery, a failure,
+a correction or a granted request can cost as much as the size of all its observation's sets. A link,
+a waiver or an extension can cost the size of its one set. So one set of 20,000 that's delivered in
+reverse order takes about 4 s, and 3,000 sets of 100 that each waive one shared repeat take about 2 s.
+A last report can be of any size that fits in memory, and checking it adds little time.
+
+An event also looks at each set that shares one of those sets' private observations. So 20,000 sets that
+are completed or extended one by one, while they all share five private observations, take 20 to 40 s.
 
 ## What's proved
 These hold under any policy and any events, for every call that returns. Reading the command's files

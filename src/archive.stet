@@ -477,7 +477,14 @@ fn Archive.waive_repeat(edit self, repeat: Repeat) -> Declined? {
 
   declined = @observations[repeat.observation].waive_repeat(repeat.set, @policy, @today)
   if declined is none {
-    schedule.update(edit @sets, edit @observations, repeat.observation, @policy, @today)
+    schedule.update_one_set(
+      edit @sets,
+      edit @observations,
+      repeat.observation,
+      repeat.set,
+      @policy,
+      @today,
+    )
     proof growth_undoes_nothing(old @sets, old @observations, @sets, @observations, @policy, @today)
   }
 

@@ -152,6 +152,45 @@ pub fn update(
   reschedule(sets, edit observations, affected, policy, today)
 }
 
+// Like `update`, when the observation has changed for only one of its sets. The others may be many
+// and large, so their completions aren't worked out again.
+pub fn update_one_set(
+  edit sets: Sets,
+  edit observations: Observations,
+  changed: Name,
+  set: Name,
+  policy: Policy,
+  today: Day,
+) {
+  proved require every name, each in sets {
+    name == set or is_completion(each.completion, name, each, observations, policy)
+  }
+
+  proved require are_joined(sets, observations)
+  proved require every name, observation in observations {
+    name == changed or is_scheduled(observation, sets, policy, today)
+  }
+
+  claim every name, each in sets {
+    is_completion(each.completion, name, each, observations, policy)
+  }
+
+  claim every _, observation in observations { is_scheduled(observation, sets, policy, today) }
+  claim releases_only_due(old observations, observations, sets, policy, today)
+  claim only_completions_moved(old sets, sets)
+  claim only_releases_moved(old observations, observations, today)
+
+  var affected = Set.of([changed])
+  day = completion(sets, observations, set, policy)
+  if day != sets[set].completion {
+    sets[set].completion = day
+    affected.extend(sets[set].observations)
+  }
+
+  proof other_sets_move_nothing(old sets, sets, observations, policy, today)
+  reschedule(sets, edit observations, affected, policy, today)
+}
+
 // Returns the day that the set is complete if nothing else happens, or none while it awaits an
 // attempt.
 pub fn completion(sets: Sets, observations: Observations, set: Name, policy: Policy) -> Int? {

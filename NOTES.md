@@ -1,10 +1,6 @@
 # Notes
 
-## Open question
-- **Should a correction that earns nothing cancel a repeat that's already open?** The ticket doesn't
-  say. Leaving the repeat open under such a cause breaks rule 3, and canceling it breaks rule 6. So
-  for now that correction is declined as `repeat_already_open`, and can be entered again once the
-  repeat has been delivered or has failed. Any other answer needs one of those rules to change.
+There's no open question about the spec.
 
 ## Rules that must always hold
 1. Data that has become public never becomes private again. Given its last report, the command never
@@ -35,9 +31,10 @@
 9. When it's granted, an extension brings no release forward, and delays none by more than its days.
    A set's extensions never add up to more than `extension_days`.
 10. When a correction earns my team a repeat, we get the whole of `request_days` to ask for it, unless
-    the cause is corrected again.
+    the cause is corrected again. It earns none for a set that has waived the repeat.
 11. A correction never shortens a period that has already begun. A period begins when its set is
-    complete.
+    complete. Under `earliest`, a correction can still bring my shared data forward, by ending another
+    set's wait.
 12. A run reports on one whole version of each of its files, or prints no report. README.md has the
     saves that can't be noticed.
 13. Given its last report, no run shows data as public from before that report's day, if that report
@@ -59,6 +56,7 @@
   complete long ago, unless it has waived its access.
 - An extension that's granted uses up its days even if it moves no release, as when the outer limit
   or another set decides the day.
+- Two identical extensions are two grants, even on one day.
 - The policy applies to the whole history. So lowering `extension_days` can decline an extension that
   an earlier run granted, and a program has to stay listed for as long as a link names it.
 - Like the policy's other spans, `extension_days` is at most 3,652,424, the length of the calendar.
@@ -81,7 +79,8 @@
   changes a cause.
 - Once an attempt's repeat has been delivered or has failed, a correction of that attempt changes only
   the name. It earns no second repeat, and takes none from a later attempt.
-- A repeat that every set has waived is still open, so its cause still has to qualify.
+- An open repeat blocks a correction to a cause that earns nothing, even if every set has waived it.
+  The old cause then stands until the repeat is delivered or fails, which may be never.
 - A correction gives no repeat to a set that has waived it. It does give a new time to ask to a set
   that let an earlier one run out, if the cause earned nothing in between.
 - Data is public for a link from its release day on, including data that an earlier event on the same
@@ -100,5 +99,6 @@
   out as private. Given that version's report, the run is refused, and there are two ways out. A
   `waive_access` for the set keeps the data public, but gives up the set's other data too. Or, if the
   data was never handed out, start a new last report.
-- The program is meant for up to a few thousand observations in a set, or sets that share private
-  data. Past that, its time can grow with the square of the number.
+- The program is meant for up to a few thousand observations in a set, or a few thousand sets that
+  share a handful of private observations. It takes 20 s or more once 3,000 sets share 100 of them, or
+  100 sets share 3,000. README.md has more sizes.

@@ -82,9 +82,10 @@ while it's unfinished: its access ends on the day of its link, by `no_period`. S
 link publishes any private data that it includes. Its completion, repeats, readers and outer limit
 work as any set's do. A set with no program waits until it's complete, even if `exclusive_days` is 0.
 
-An extension lasts for good. It can come before the set has data, and it counts again whenever the
-period restarts. It moves only private data, and never an outer limit, which still ends the access.
-It's declined whole, and uses up nothing, for the first of these that applies:
+An extension lasts for good, and **two identical lines are two grants.** It can come before the set has
+data, and it counts again whenever the period restarts. It moves only private data, and never an outer
+limit, which still ends the access. It's declined whole, and uses up nothing, for the first of these
+that applies:
 - `access_ended`: the set has waived its access, or its access ends on that day or earlier. A set
   that has been reopened can be extended again.
 - `over_allowance`: the set's total would pass `extension_days`.
@@ -107,7 +108,8 @@ A correction is declined for the first of these that applies:
 - `no_failure`: no failure was reported for the attempt.
 - `same_cause`: it names the cause that stands.
 - `repeat_already_open`: the attempt's repeat is open, and the new cause earns nothing. **The team
-  keeps the repeat that it asked for.** Enter the correction again once that's delivered or has failed.
+  keeps the repeat that it asked for.** That's so even if every set has waived the repeat. Enter the
+  correction again once it's delivered or has failed.
 
 ## Checking against the last report
 The command writes no file, so a late entry, a lost line or a change of policy could make a run
@@ -138,7 +140,8 @@ tmp/main policy.json history.jsonl --json --last-report last.json > next.json &&
 ```
 
 A run that's refused or fails leaves last.json as it was. Don't send the output straight to
-last.json, since the shell would empty it before it's read.
+last.json, since the shell would empty it before it's read. A new last report is checked against
+nothing, so deal with any data that would be taken back before you start one.
 
 ## The library
 Add it to a Stet project with `stet add PATH ops/embargo`, under any scope in place of `ops`.
@@ -177,8 +180,18 @@ a waiver or an extension can cost the size of its one set. So one set of 20,000 
 reverse order takes about 4 s, and 3,000 sets of 100 that each waive one shared repeat take about 2 s.
 A last report can be of any size that fits in memory, and checking it adds little time.
 
-An event also looks at each set that shares one of those sets' private observations. So 20,000 sets that
-are completed or extended one by one, while they all share five private observations, take 20 to 40 s.
+**Sharing many private observations is slow,** since an event also looks at each set that shares one of
+those sets' private observations. Public ones cost nothing. The times vary with the machine:
+
+| Sets | Private observations that they all share | Events | Time |
+|-|-|-|-|
+| 3,000 | 5 | The sets are completed one by one. | 1 s |
+| 1,000 | 100 | The same. | 5 s |
+| 3,000 | 100 | The same. | 20 to 75 s |
+| 2,000 | 500 | The same. | 1 to 3 minutes |
+| 20,000 | 5 | The same. | 20 s to 6 minutes |
+| 100 | 1,000 | The observations are delivered in reverse order. | 12 s |
+| 100 | 3,000 | The same. | 1 to 3 minutes |
 
 ## What's proved
 These hold under any policy and any events, for every call that returns. Reading the command's files

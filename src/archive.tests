@@ -262,6 +262,11 @@ test "an extension counts from before there's data, and again when the period re
     == 19
 }
 
+test "two identical extensions are two grants" {
+  extension = extend_access(3, "a", 4)
+  expect after([delivery(1, "x"), delivery(2, "y"), extension, extension]).release("x") == 20
+}
+
 test "an extension past the allowance is declined whole, and uses up nothing" {
   var archive = after([delivery(1, "x"), delivery(2, "y"), extend_access(3, "a", 5)])
   expect archive.record(extend_access(4, "a", each(4, Int.max_value()))) == :over_allowance

@@ -1359,3 +1359,35 @@ test "a run can be checked on the calendar's last day" with scenarios {
     expect run_checked(x_history, "9999-12-31").exit_code == 0
   })
 }
+
+test "a repeat that every set has waived still blocks a correction that earns nothing"
+    with scenarios {
+  repeat = `"set":"a","observation":"x"`
+  history = x_history[..1] + [
+    line("2025-02-01", "failure", `"observation":"x","cause":"guide_star"`),
+    line("2025-02-02", "request_repeat", repeat),
+    line("2025-02-03", "waive_repeat", repeat),
+    line("2025-03-01", "correct_cause", `"observation":"x","cause":"wrong_target"`),
+  ]
+
+  with_tool(() => {
+    expect run_with(demo_policy, history, "--today 2025-03-02") == CommandResult {
+      stdout: """
+        As of 2025-03-02
+
+        Sets
+        set  team  completed   access ends  by
+        a    red   2025-02-03  not started
+
+        Outstanding repeats: none
+
+        Datasets: none
+
+        Declined events
+        date        event                                     reason
+        2025-03-01  x attempt 1 is corrected to wrong_target  a repeat is already open
+
+        """,
+    }
+  })
+}

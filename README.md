@@ -132,7 +132,8 @@ Nothing else is compared, so **other lost lines go unnoticed.** If an extension'
 the data would still be private without it, the run is accepted, and the data is published on the
 earlier date. A run that's accepted prints just what it would without the option.
 
-Make the first last.json, or start a new one, with `--json` alone. Then run this each day, and publish from last.json:
+Make the first last.json, or start a new one, with `--json` alone. Then run this each day, and publish
+from last.json:
 
 ```sh
 tmp/main policy.json history.jsonl --json --last-report last.json > next.json &&
@@ -147,8 +148,8 @@ nothing, so deal with any data that would be taken back before you start one.
 Add it to a Stet project with `stet add PATH ops/embargo`, under any scope in place of `ops`.
 [embargo.stet](embargo.stet) lists what it offers. `replay(policy, events, today)` returns all that
 the command prints. `report.check_keeps_public(last)` and `report.check_none_early(last)` compare two
-reports as `--last-report` does, and `Replay.parse` reads a saved one. To follow events as they come, keep an `Archive`, which refuses
-to go back in time.
+reports as `--last-report` does, and `Replay.parse` reads a saved one. To follow events as they come,
+keep an `Archive`, which refuses to go back in time.
 
 **Tell an `Archive` what day it really is,** by `set_real_day`, and again as each day begins. `record`
 and `advance` then refuse any later date, and change nothing. Otherwise it believes every event's date,
@@ -180,8 +181,8 @@ a waiver or an extension can cost the size of its one set. So one set of 20,000 
 reverse order takes about 4 s, and 3,000 sets of 100 that each waive one shared repeat take about 2 s.
 A last report can be of any size that fits in memory, and checking it adds little time.
 
-**Sharing many private observations is slow,** since an event also looks at each set that shares one of
-those sets' private observations. Public ones cost nothing. The times vary with the machine:
+**Sharing many private observations is slow,** since an event also looks at each set that shares
+private data with the sets that it moves. Public data costs nothing. The times vary with the machine:
 
 | Sets | Private observations that they all share | Events | Time |
 |-|-|-|-|

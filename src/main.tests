@@ -20,8 +20,22 @@ fn with_tool(scene: fn()) {
   scenarios.run(main, autostart: false, files: files.map(x => (x.0, x.1.bytes)), scene)
 }
 
-fn run_on(lines: [Str], flags: Str = "") -> CommandResult {
-  run_command("policy - --today 2027-01-09 {flags}", input: lines.join("\n"))
+// Runs the command for `today`, with the history on standard input. `last` is the last report.
+fn run(
+  history: [Text],
+  today: Str,
+  flags: Str = "",
+  policy: Str = demo_policy,
+  last: Str? = none,
+) -> CommandResult {
+  write_file("policy", policy)
+  var arguments = "policy - --today {today} {flags}"
+  if last is some(report) {
+    write_file("last", report)
+    arguments.add(" --last-report last")
+  }
+
+  run_command(arguments, input: history.join("\n"))
 }
 
 fn complaint(message: Str) -> CommandResult {
@@ -41,7 +55,7 @@ test "the report can be JSON" with scenarios {
     + `"release":"2028-01-02","readers":{"teams":["red"]}}]},"declined":[{"date":"2027-01-02",`
     + `"action":{"type":"delivery","observation":"x","attempt":1},"reason":"already_delivered"}]}`
   with_tool(() => {
-    expect run_on([link_line, delivery_line, delivery_line], "--json")
+    expect run([link_line, delivery_line, delivery_line], "2027-01-09", "--json")
       == CommandResult { stdout: expected + "\n" }
   })
 }
@@ -56,10 +70,11 @@ test "the day comes from the clock unless it's given" with scenarios {
 
 test "a mistake in the history is reported by its line, and nothing is printed" with scenarios {
   with_tool(() => {
-    expect run_on([link_line, "", " ", link_line]) == complaint("line 4: set a already exists")
-    expect run_on([link_line, delivery_line, link_line])
+    expect run([link_line, "", " ", link_line], "2027-01-09")
+      == complaint("line 4: set a already exists")
+    expect run([link_line, delivery_line, link_line], "2027-01-09")
       == complaint("line 3: the history has already reached 2027-01-02")
-    expect run_on([link_line, delivery_line.replace("}", `,"atempt":2}`)])
+    expect run([link_line, delivery_line.replace("}", `,"atempt":2}`)], "2027-01-09")
       == complaint("line 2: atempt isn't allowed here. Did you mean attempt?")
   })
 }
@@ -85,13 +100,14 @@ test "each event that doesn't fit is explained" with scenarios {
   )
 
   with_tool(() => {
-    expect run_on([link_line, line("2027-01-02", kind, fields)]) == complaint("line 2: {message}")
+    expect run([link_line, line("2027-01-02", kind, fields)], "2027-01-09")
+      == complaint("line 2: {message}")
   })
 }
 
 test "an event too near the end of the calendar is explained" with scenarios {
   with_tool(() => {
-    expect run_command("policy - --today 9999-12-31", input: link_line.replace("2027", "9999"))
+    expect run([link_line.replace("2027", "9999")], "9999-12-31")
       == complaint("line 1: the policy's limits would run past the year 9999")
   })
 }
@@ -117,7 +133,7 @@ test "each declined event is printed with its own reason" with scenarios {
   ]
 
   with_tool(() => {
-    expect run_on([history.join("\n")]).stdout.cut_text("Declined events\n").1 == """
+    expect run(history, "2027-01-09").stdout.cut_text("Declined events\n").1 == """
       date        event                          reason
       2026-01-02  a asks to repeat x             the observation hasn't failed
       2026-01-04  x attempt 1 is delivered       its data was already delivered
@@ -133,16 +149,12 @@ test "each declined event is printed with its own reason" with scenarios {
 
 test "data is printed as private on its last exclusive day, and as public on the next"
     with scenarios {
-  history = [
-    link_line,
-    link_line.replace(`"a"`, `"b"`).replace("red", "everyone"),
-    delivery_line,
-  ].join("\n")
+  history = [link_line, link_line.replace(`"a"`, `"b"`).replace("red", "everyone"), delivery_line]
+
   with_tool(() => {
-    expect run_command("policy - --today 2028-01-01", input: history).stdout
+    expect run(history, "2028-01-01").stdout
       .contains("2027-01-02  2028-01-02  only red, everyone\n")
-    expect run_command("policy - --today 2028-01-02", input: history).stdout
-      .contains("2027-01-02  2028-01-02  everyone\n")
+    expect run(history, "2028-01-02").stdout.contains("2027-01-02  2028-01-02  everyone\n")
   })
 }
 
@@ -171,7 +183,7 @@ test "a wrong policy exits with 1, and a wrong command line with 2" with scenari
 
 test "a name can't add a row to a table" with scenarios {
   with_tool(() => {
-    expect run_on([link_line.replace("red", `red\nb`)]).stdout
+    expect run([link_line.replace("red", `red\nb`)], "2027-01-09").stdout
       .contains("a    red\u{fffd}b  unfinished  not started\n")
   })
 }
@@ -206,11 +218,6 @@ fn january_failure(date: Str, observation: Str) -> List<Text> {
   january_history + [line(date, "failure", fields)]
 }
 
-fn run_next_day(history: [Text], flags: Str = "", last: Str = january_report) -> CommandResult {
-  write_file("last", last)
-  run_command("policy - --today 2027-01-06 --last-report last {flags}", input: history.join("\n"))
-}
-
 fn refusal(datasets: [Str]) -> CommandResult {
   complaint(
     "the last report, of 2027-01-05, showed these as public, and this run wouldn't:\n"
@@ -221,49 +228,53 @@ fn refusal(datasets: [Str]) -> CommandResult {
 }
 
 test "a failure that's entered late can't make public data private" with scenarios {
+  flags = each("", "--json")
   with_tool(() => {
-    expect run_next_day(january_failure("2026-12-30", "m31"), each("", "--json"))
+    expect run(january_failure("2026-12-30", "m31"), "2027-01-06", flags, last: january_report)
       == refusal(["m31 attempt 1"])
   })
 }
 
 test "a longer period can't make public data private" with scenarios {
+  longer = demo_policy.replace("365", "400")
   with_tool(() => {
-    write_file("policy", demo_policy.replace("365", "400"))
-    expect run_next_day(january_history) == refusal(["m31 attempt 1"])
+    expect run(january_history, "2027-01-06", policy: longer, last: january_report)
+      == refusal(["m31 attempt 1"])
   })
 }
 
 test "public data can't be dropped from the history" with scenarios {
   with_tool(() => {
-    expect run_next_day(january_history[..2] + january_history[3..]) == refusal(["m31 attempt 1"])
+    expect run(january_history[..2] + january_history[3..], "2027-01-06", last: january_report)
+      == refusal(["m31 attempt 1"])
   })
 }
 
 test "a late failure is accepted once it's dated on the last report's day" with scenarios {
   with_tool(() => {
-    expect run_next_day(january_failure("2027-01-05", "m31")) == CommandResult {
-      stdout: """
-        As of 2027-01-06
+    expect run(january_failure("2027-01-05", "m31"), "2027-01-06", last: january_report)
+      == CommandResult {
+        stdout: """
+          As of 2027-01-06
 
-        Sets
-        set      team  completed   access ends  by
-        spirals  red   unfinished  2028-01-02   outer limit
-        pulsars  blue  2026-06-01  2027-06-01   period
+          Sets
+          set      team  completed   access ends  by
+          spirals  red   unfinished  2028-01-02   outer limit
+          pulsars  blue  2026-06-01  2027-06-01   period
 
-        Outstanding repeats
-        observation  attempt  cause       status                 owed to
-        m31          2        guide_star  request by 2027-04-05  spirals
+          Outstanding repeats
+          observation  attempt  cause       status                 owed to
+          m31          2        guide_star  request by 2027-04-05  spirals
 
-        Datasets
-        observation  attempt  quality  delivered   release     readers
-        m31          1        failed   2026-01-02  2027-01-02  everyone
-        crab         1        good     2026-06-01  2027-06-01  only blue
+          Datasets
+          observation  attempt  quality  delivered   release     readers
+          m31          1        failed   2026-01-02  2027-01-02  everyone
+          crab         1        good     2026-06-01  2027-06-01  only blue
 
-        Declined events: none
+          Declined events: none
 
-        """,
-    }
+          """,
+      }
   })
 }
 
@@ -277,37 +288,34 @@ test "a late entry that moves only private data is accepted" with scenarios {
     + `"has_failed":true,"delivered":"2026-06-01","release":"2028-03-30",`
     + `"readers":{"teams":["blue"]}}]},"declined":[]}`
   with_tool(() => {
-    expect run_next_day(january_failure("2026-12-30", "crab"), "--json")
+    expect run(january_failure("2026-12-30", "crab"), "2027-01-06", "--json", last: january_report)
       == CommandResult { stdout: expected + "\n" }
   })
 }
 
 test "a public dataset's date may move, as long as it's still public" with scenarios {
+  longer = demo_policy.replace("365", "369")
   with_tool(() => {
-    write_file("policy", demo_policy.replace("365", "369"))
-    expect run_next_day(january_history).stdout.contains("2026-01-02  2027-01-06  everyone\n")
+    expect run(january_history, "2027-01-06", policy: longer, last: january_report).stdout
+      .contains("2026-01-02  2027-01-06  everyone\n")
   })
 }
 
 test "a run for a day before a release is refused, and says so" with scenarios {
   with_tool(() => {
-    write_file("last", january_report)
-    history = january_history.join("\n")
-    expect run_command("policy - --today 2027-01-02 --last-report last", input: history).exit_code
-      == 0
-    expect run_command("policy - --today 2027-01-01 --last-report last", input: history)
-      == CommandResult {
-        exit_code: 1,
-        stderr: refusal(["m31 attempt 1"]).stderr
-          + "This run is for an earlier day, 2027-01-01, so check that too.\n",
-      }
+    expect run(january_history, "2027-01-02", last: january_report).exit_code == 0
+    expect run(january_history, "2027-01-01", last: january_report) == CommandResult {
+      exit_code: 1,
+      stderr: refusal(["m31 attempt 1"]).stderr
+        + "This run is for an earlier day, 2027-01-01, so check that too.\n",
+    }
   })
 }
 
 test "a refusal gives a long name whole, and a name can't add a line to it" with scenarios {
   long = "NGC 224 ".repeat(200)
   with_tool(() => {
-    expect run_next_day(january_history, last: january_report.replace("m31", long + `\nx`))
+    expect run(january_history, "2027-01-06", last: january_report.replace("m31", long + `\nx`))
       == refusal(["{long}\u{fffd}x attempt 1"])
   })
 }
@@ -329,7 +337,7 @@ test "a last report that isn't one exits with 1" with scenarios {
   )
 
   with_tool(() => {
-    refused = run_next_day(january_history, last: last)
+    refused = run(january_history, "2027-01-06", last: last)
     expect refused.exit_code == 1 and refused.stdout == ""
     expect refused.stderr.starts_with("embargo: last report: it isn't what --json prints: ")
   })
@@ -468,9 +476,10 @@ test "linking old public data doesn't cost a team its period" with scenarios {
     line("2020-01-02", "delivery", `"observation":"m31"`),
     line("2024-06-01", "link", `"set":"new","team":"blue","observations":["m31","m32"]`),
     line("2026-07-01", "delivery", `"observation":"m32"`),
-  ].join("\n")
+  ]
+
   with_tool(() => {
-    expect run_command("policy - --today 2026-07-01", input: history) == CommandResult {
+    expect run(history, "2026-07-01") == CommandResult {
       stdout: """
         As of 2026-07-01
 
@@ -501,9 +510,10 @@ test "a link starts the outer limit on the eve of a release, but not on its day"
     line("2026-01-01", "link", `"set":"eve","team":"blue","observations":["m31","m32"]`),
     line("2026-01-02", "link", `"set":"day","team":"green","observations":["crab","vela"]`),
     line("2026-01-02", "link", `"set":"reuse","team":"gold","observations":["crab"]`),
-  ].join("\n")
+  ]
+
   with_tool(() => {
-    expect run_command("policy - --today 2026-02-01", input: history) == CommandResult {
+    expect run(history, "2026-02-01") == CommandResult {
       stdout: """
         As of 2026-02-01
 
@@ -526,7 +536,7 @@ test "a link starts the outer limit on the eve of a release, but not on its day"
         """,
     }
 
-    expect run_command("policy - --today 2026-02-01 --json", input: history).stdout.contains(
+    expect run(history, "2026-02-01", "--json").stdout.contains(
       `{"set":"day","team":"green"},{"set":"reuse","team":"gold","completed":"2026-01-02"}]`
     )
   })
@@ -535,11 +545,6 @@ test "a link starts the outer limit on the eve of a release, but not on its day"
 const program_policy = `{"exclusive_days":365,"outer_limit_days":730,"request_days":90,`
   + `"shared_release":"latest","earns_repeat":{"guide_star":true,"safe_mode":true,`
   + `"wrong_target":false},"programs":{"survey":0,"small":180,"large":540},"extension_days":180}`
-
-fn run_with(policy: Str, history: [Text], flags: Str) -> CommandResult {
-  write_file("policy", policy)
-  run_command("policy - {flags}", input: history.join("\n"))
-}
 
 test "each program has its own period, and a survey has none" with scenarios {
   history = [
@@ -566,7 +571,7 @@ test "each program has its own period, and a survey has none" with scenarios {
   ]
 
   with_tool(() => {
-    expect run_with(program_policy, history, "--today 2025-07-31") == CommandResult {
+    expect run(history, "2025-07-31", policy: program_policy) == CommandResult {
       stdout: """
         As of 2025-07-31
 
@@ -631,7 +636,7 @@ test "under the latest rule, a shorter period doesn't publish another set's data
     + `"has_failed":false,"delivered":"2025-02-01","release":"2026-03-03",`
     + `"readers":{"teams":["red","blue"]}}]},"declined":[]}`
   with_tool(() => {
-    expect run_with(program_policy, mixed_history, "--today 2025-06-01 --json")
+    expect run(mixed_history, "2025-06-01", "--json", policy: program_policy)
       == CommandResult { stdout: expected + "\n" }
   })
 }
@@ -639,7 +644,7 @@ test "under the latest rule, a shorter period doesn't publish another set's data
 test "under the earliest rule, a survey's link publishes private data at once" with scenarios {
   policy = program_policy.replace("latest", "earliest")
   with_tool(() => {
-    expect run_with(policy, mixed_history, "--today 2025-06-01") == CommandResult {
+    expect run(mixed_history, "2025-06-01", policy: policy) == CommandResult {
       stdout: """
         As of 2025-06-01
 
@@ -685,7 +690,7 @@ test "extensions add up to the allowance, until the day that access ends" with s
   ]
 
   with_tool(() => {
-    expect run_with(program_policy, history, "--today 2025-08-01") == CommandResult {
+    expect run(history, "2025-08-01", policy: program_policy) == CommandResult {
       stdout: """
         As of 2025-08-01
 
@@ -765,7 +770,7 @@ test "a reopened set can be extended, but not a waived one or a survey" with sce
     + `{"date":"2024-03-01","action":{"type":"extend_access","set":"wide","days":10},`
     + `"reason":"access_ended"}]}`
   with_tool(() => {
-    expect run_with(program_policy, history, "--today 2025-01-09 --json")
+    expect run(history, "2025-01-09", "--json", policy: program_policy)
       == CommandResult { stdout: expected + "\n" }
   })
 }
@@ -776,7 +781,7 @@ test "a misspelled program stops the replay" with scenarios {
   ]
 
   with_tool(() => {
-    expect run_with(program_policy, history, "--today 2025-06-01")
+    expect run(history, "2025-06-01", policy: program_policy)
       == complaint("line 1: the policy doesn't list the program smal")
   })
 }
@@ -790,7 +795,7 @@ test "a policy in the old form allows no extension, and gets no table of periods
   ]
 
   with_tool(() => {
-    expect run_with(policy, history, "--today 2025-06-01") == CommandResult {
+    expect run(history, "2025-06-01", policy: policy) == CommandResult {
       stdout: """
         As of 2025-06-01
 
@@ -836,11 +841,10 @@ test "an extension that's entered late can't make public data private" with scen
     + `"readers":"everyone"}]},"declined":[{"date":"2025-03-02",`
     + `"action":{"type":"extend_access","set":"a","days":500},`
     + `"reason":"over_allowance"}]}`
-  flags = "--today 2025-08-12 --last-report last"
+    + "\n"
   with_tool(() => {
-    write_file("last", last + "\n")
-    expect run_with(program_policy, history[..5], flags).exit_code == 0
-    expect run_with(program_policy, history, flags) == CommandResult {
+    expect run(history[..5], "2025-08-12", policy: program_policy, last: last).exit_code == 0
+    expect run(history, "2025-08-12", policy: program_policy, last: last) == CommandResult {
       exit_code: 1,
       stderr: refusal(["m31 attempt 1"]).stderr.replace("2027-01-05", "2025-08-11"),
     }
@@ -861,7 +865,7 @@ test "a correction that earns a repeat starts the time to ask" with scenarios {
   ]
 
   with_tool(() => {
-    expect run_with(plain_policy, history, "--today 2025-07-02") == CommandResult {
+    expect run(history, "2025-07-02", policy: plain_policy) == CommandResult {
       stdout: """
         As of 2025-07-02
 
@@ -906,7 +910,7 @@ test "a repeat that a correction earned can be asked for on the last day" with s
     + `"declined":[{"date":"2025-03-10","action":{"type":"request_repeat","set":"a",`
     + `"observation":"m31"},"reason":"cause_not_eligible"}]}`
   with_tool(() => {
-    expect run_with(plain_policy, history, "--today 2026-03-01 --json")
+    expect run(history, "2026-03-01", "--json", policy: plain_policy)
       == CommandResult { stdout: expected + "\n" }
   })
 }
@@ -922,7 +926,7 @@ test "a correction that earns nothing ends the wait on its own day" with scenari
   ]
 
   with_tool(() => {
-    expect run_with(plain_policy, history, "--today 2025-05-01") == CommandResult {
+    expect run(history, "2025-05-01", policy: plain_policy) == CommandResult {
       stdout: """
         As of 2025-05-01
 
@@ -958,7 +962,7 @@ test "a set that had stopped waiting keeps its dates after a correction" with sc
   ]
 
   with_tool(() => {
-    expect run_with(plain_policy, history, "--today 2025-09-01") == CommandResult {
+    expect run(history, "2025-09-01", policy: plain_policy) == CommandResult {
       stdout: """
         As of 2025-09-01
 
@@ -992,7 +996,7 @@ test "a correction between qualifying causes changes only the name" with scenari
   ]
 
   with_tool(() => {
-    expect run_with(plain_policy, history, "--today 2025-05-02") == CommandResult {
+    expect run(history, "2025-05-02", policy: plain_policy) == CommandResult {
       stdout: """
         As of 2025-05-02
 
@@ -1026,7 +1030,7 @@ test "a correction needs a failure and a new cause, and a second failure is stil
   ]
 
   with_tool(() => {
-    expect run_with(plain_policy, history, "--today 2025-04-01") == CommandResult {
+    expect run(history, "2025-04-01", policy: plain_policy) == CommandResult {
       stdout: """
         As of 2025-04-01
 
@@ -1071,7 +1075,7 @@ test "a repeat's cause can be corrected more than once" with scenarios {
     + `"declined":[{"date":"2025-08-05","action":{"type":"correct_cause",`
     + `"observation":"m31","attempt":1,"cause":"guide_star"},"reason":"same_cause"}]}`
   with_tool(() => {
-    expect run_with(plain_policy, history, "--today 2025-08-10 --json")
+    expect run(history, "2025-08-10", "--json", policy: plain_policy)
       == CommandResult { stdout: expected + "\n" }
   })
 }
@@ -1084,7 +1088,7 @@ test "a correction to a misspelled cause stops the replay" with scenarios {
   ]
 
   with_tool(() => {
-    expect run_with(plain_policy, history, "--today 2025-05-01")
+    expect run(history, "2025-05-01", policy: plain_policy)
       == complaint("line 3: the policy doesn't list the cause guidestar")
   })
 }
@@ -1098,7 +1102,7 @@ test "a correction that would leave an open repeat unearned is declined" with sc
   ]
 
   with_tool(() => {
-    expect run_with(plain_policy, history, "--today 2025-03-02") == CommandResult {
+    expect run(history, "2025-03-02", policy: plain_policy) == CommandResult {
       stdout: """
         As of 2025-03-02
 
@@ -1137,30 +1141,32 @@ fn extension_line(set: Int, days: Int) -> Text {
   line("2027-01-03", "extend_access", "\"set\":\"s{set}\",\"days\":{days}")
 }
 
-// Runs the command with `contents` in one of its files.
-fn run_with_file(file: Str, contents: Str, flags: Str = "") -> CommandResult {
-  write_file(file, contents)
-  run_command("policy history --today 2027-01-09 {flags}")
+data Race {
+  whole: List<CommandResult>,    // of a run on each version of the file
+  results: List<CommandResult>,  // of the runs that a save interrupted
 }
 
-// Makes that run once for each of its file operations, with `change` just before that one.
-fn runs_with_change(
-  file: Str,
-  contents: Str,
-  flags: Str = "",
-  change: concurrent fn(),
-) -> List<CommandResult> {
-  var results = List<CommandResult>()
+// Runs the command on `before` and on `after`. Then it runs it once for each of its file
+// operations, with `file` going from `before` to `after` just ahead of that one.
+fn save_during_runs(file: Str, before: Str, after: Str, flags: Str = "") -> Race {
+  arguments = "policy history --today 2027-01-09 {flags}"
+  var race = Race { whole: [], results: [] }
+  for contents in [before, after] {
+    write_file(file, contents)
+    race.whole.push(run_command(arguments))
+  }
+
   loop {
-    (result, changed) = sim.pause_at_file_operation(
-      results.size + 1,
+    write_file(file, before)
+    (result, saved) = sim.pause_at_file_operation(
+      race.results.size + 1,
       1m,
-      () => run_with_file(file, contents, flags),
-      _ => change(),
+      () => run_command(arguments),
+      _ => write_file(file, after),
     )
 
-    if changed is none { return results }
-    results.push(result)
+    if saved is none { return race }
+    race.results.push(result)
   }
 }
 
@@ -1182,11 +1188,9 @@ test "however the history is saved during a run, the report is of one whole vers
 
   (before, after) = (long_history().join(""), lines.join(""))
   with_tool(() => {
-    whole = [run_with_file("history", before), run_with_file("history", after)]
-    expect whole.all(result => result.exit_code == 0)
-    for result in runs_with_change("history", before, change: () => write_file("history", after)) {
-      expect whole.has(result) or is_unread(result)
-    }
+    race = save_during_runs("history", before, after)
+    expect race.whole.all(result => result.exit_code == 0)
+    for result in race.results { expect race.whole.has(result) or is_unread(result) }
   })
 }
 
@@ -1194,34 +1198,31 @@ test "appending to the history never stops a run" with scenarios {
   before = long_history().join("")
   after = before + extension_line(10, 20) + "\n"
   with_tool(() => {
-    whole = [run_with_file("history", before), run_with_file("history", after)]
-    for result in runs_with_change("history", before, change: () => write_file("history", after)) {
-      expect result.exit_code == 0 and whole.has(result)
-    }
+    race = save_during_runs("history", before, after)
+    for result in race.results { expect result.exit_code == 0 and race.whole.has(result) }
   })
 }
 
 test "a last report that's saved during a run isn't mixed with the old one" with scenarios {
   with_tool(() => {
-    report = run_with_file("history", long_history().join(""), "--json").stdout
+    write_file("history", long_history().join(""))
+    report = run_command("policy history --today 2027-01-09 --json").stdout
     (start, some(rest)) = report.cut_text(`{"teams":["red"]}`) else panic("it's all private")
 
     // The two have their readers in the same places, so that a mix of them would be a report too.
     before = start + `"everyone"       ` + rest
     after =
       start + `{"teams":["red"]}` + rest.replace(`{"teams":["red"]}`, `"everyone"       `) + " "
-    flags = "--last-report last"
-    whole = [run_with_file("last", before, flags), run_with_file("last", after, flags)]
-    for result in runs_with_change("last", before, flags, () => write_file("last", after)) {
-      expect whole.has(result) or is_unread(result)
-    }
+    race = save_during_runs("last", before, after, "--last-report last")
+    for result in race.results { expect race.whole.has(result) or is_unread(result) }
   })
 }
 
 test "a history may have a byte-order mark, CR LF and no last line ending" with scenarios {
   history = "\u{feff}" + demo_history.trim().replace("\n", "\r\n")
   with_tool(() => {
-    expect run_with_file("history", history) == CommandResult { stdout: demo_report }
+    write_file("history", history)
+    expect run_command("policy history --today 2027-01-09") == CommandResult { stdout: demo_report }
   })
 }
 
@@ -1235,14 +1236,6 @@ fn extension_on(date: Str, days: Int) -> Text {
   line(date, "extend_access", "\"set\":\"a\",\"days\":{days}")
 }
 
-fn save_report(history: [Text], today: Str) {
-  write_file("last", run_with(demo_policy, history, "--today {today} --json").stdout)
-}
-
-fn run_checked(history: [Text], today: Str, policy: Str = demo_policy) -> CommandResult {
-  run_with(policy, history, "--today {today} --last-report last")
-}
-
 fn early_list(last_day: Str, dataset: Str) -> Text {
   "the last report, of {last_day}, showed these as private, and this run would release them "
     + "before that day:\n  {dataset}\n"
@@ -1253,8 +1246,8 @@ fn early_list(last_day: Str, dataset: Str) -> Text {
 
 test "a history that has lost its last line can't publish data early" with scenarios {
   with_tool(() => {
-    save_report(x_history + [extension_on("2025-12-01", 100)], "2026-01-09")
-    expect run_checked(x_history, "2026-01-10")
+    last = run(x_history + [extension_on("2025-12-01", 100)], "2026-01-09", "--json").stdout
+    expect run(x_history, "2026-01-10", last: last)
       == complaint(early_list("2026-01-09", "x attempt 1"))
   })
 }
@@ -1262,9 +1255,9 @@ test "a history that has lost its last line can't publish data early" with scena
 test "a lost line goes unnoticed if it moves no release to before the last report's day"
     with scenarios {
   with_tool(() => {
-    save_report(x_history + [extension_on("2025-12-01", 100)], "2025-12-10")
-    expect run_checked(x_history, "2025-12-11")
-      == CommandResult { stdout: run_with(demo_policy, x_history, "--today 2025-12-11").stdout }
+    last = run(x_history + [extension_on("2025-12-01", 100)], "2025-12-10", "--json").stdout
+    expect run(x_history, "2025-12-11", last: last)
+      == CommandResult { stdout: run(x_history, "2025-12-11").stdout }
   })
 }
 
@@ -1280,13 +1273,13 @@ test "a late waiver is refused until it's dated on the last report's day" with s
   ]
 
   with_tool(() => {
-    save_report(x_history, "2025-06-10")
+    last = run(x_history, "2025-06-10", "--json").stdout
     late = [line("2025-06-09", "waive_access", `"set":"a"`)]
-    expect run_checked(x_history + late, "2025-06-11")
+    expect run(x_history + late, "2025-06-11", last: last)
       == complaint(early_list("2025-06-10", "x attempt 1"))
 
     redated = [line("2025-06-10", "waive_access", `"set":"a"`)]
-    expect run_checked(x_history + survey + redated, "2025-06-11").stdout.contains("""
+    expect run(x_history + survey + redated, "2025-06-11", last: last).stdout.contains("""
       x            1        good     2025-01-02  2025-06-10  everyone
       y            1        good     2025-06-01  2025-06-01  everyone
       """)
@@ -1295,9 +1288,14 @@ test "a late waiver is refused until it's dated on the last report's day" with s
 
 test "a shorter period can't publish data from before the last report's day" with scenarios {
   with_tool(() => {
-    save_report(x_history, "2025-06-10")
-    expect run_checked(x_history, "2025-06-11", demo_policy.replace("365", "159")).exit_code == 0
-    expect run_checked(x_history, "2025-06-11", demo_policy.replace("365", "158"))
+    last = run(x_history, "2025-06-10", "--json").stdout
+    expect run(
+      x_history,
+      "2025-06-11",
+      policy: demo_policy.replace("365", "159"),
+      last: last,
+    ).exit_code == 0
+    expect run(x_history, "2025-06-11", policy: demo_policy.replace("365", "158"), last: last)
       == complaint(early_list("2025-06-10", "x attempt 1"))
   })
 }
@@ -1305,10 +1303,13 @@ test "a shorter period can't publish data from before the last report's day" wit
 test "data that would be taken back and data that would be early get a list each" with scenarios {
   waiver = line("2027-01-04", "waive_access", `"set":"pulsars"`)
   with_tool(() => {
-    expect run_next_day(january_failure("2026-12-30", "m31") + [waiver]) == CommandResult {
-      exit_code: 1,
-      stderr: refusal(["m31 attempt 1"]).stderr + early_list("2027-01-05", "crab attempt 1") + "\n",
-    }
+    expect run(january_failure("2026-12-30", "m31") + [waiver], "2027-01-06", last: january_report)
+      == CommandResult {
+        exit_code: 1,
+        stderr: refusal(["m31 attempt 1"]).stderr
+          + early_list("2027-01-05", "crab attempt 1")
+          + "\n",
+      }
   })
 }
 
@@ -1324,8 +1325,8 @@ test "an extension with a mistyped year stops the run, and isn't skipped" with s
   later: List<Text> = each([], [extension_on("2025-12-02", 1)], [extension_on("2062-12-01", 1)])
   last_day = each("2026-01-01", "2026-01-09")
   with_tool(() => {
-    save_report(x_history + [extension_on("2025-12-01", 100)], last_day)
-    expect run_checked(x_history + [extension_on("2052-12-01", 100)] + later, "2026-01-02")
+    last = run(x_history + [extension_on("2025-12-01", 100)], last_day, "--json").stdout
+    expect run(x_history + [extension_on("2052-12-01", 100)] + later, "2026-01-02", last: last)
       == too_far(3, "2052-12-01", "2026-01-02", last_day)
   })
 }
@@ -1335,28 +1336,24 @@ test "an event may be one day after the later of the run's day and the last repo
   (last_day, today) = each(("2025-06-10", "2025-06-11"), ("2025-06-11", "2025-06-05"))
   history = x_history + [extension_on("2025-06-12", 10)]
   with_tool(() => {
-    save_report(x_history, last_day)
-    expect run_checked(history, today)
-      == CommandResult { stdout: run_with(demo_policy, x_history, "--today {today}").stdout }
-    expect run_checked(history + ["", extension_on("2025-06-13", 20)], today)
+    last = run(x_history, last_day, "--json").stdout
+    expect run(history, today, last: last) == CommandResult { stdout: run(x_history, today).stdout }
+    expect run(history + ["", extension_on("2025-06-13", 20)], today, last: last)
       == too_far(5, "2025-06-13", today, last_day)
   })
 }
 
 test "without a last report, an event in the far future is still skipped" with scenarios {
   with_tool(() => {
-    expect run_with(
-      demo_policy,
-      x_history + [extension_on("2052-12-01", 100)],
-      "--today 2026-01-02",
-    ) == CommandResult { stdout: run_with(demo_policy, x_history, "--today 2026-01-02").stdout }
+    expect run(x_history + [extension_on("2052-12-01", 100)], "2026-01-02")
+      == CommandResult { stdout: run(x_history, "2026-01-02").stdout }
   })
 }
 
 test "a run can be checked on the calendar's last day" with scenarios {
   with_tool(() => {
-    save_report(x_history, "9999-12-31")
-    expect run_checked(x_history, "9999-12-31").exit_code == 0
+    last = run(x_history, "9999-12-31", "--json").stdout
+    expect run(x_history, "9999-12-31", last: last).exit_code == 0
   })
 }
 
@@ -1371,7 +1368,7 @@ test "a repeat that every set has waived still blocks a correction that earns no
   ]
 
   with_tool(() => {
-    expect run_with(demo_policy, history, "--today 2025-03-02") == CommandResult {
+    expect run(history, "2025-03-02") == CommandResult {
       stdout: """
         As of 2025-03-02
 

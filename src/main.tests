@@ -12,6 +12,16 @@ const demo_policy: Str = embed "../demo/policy.json"
 const demo_history: Str = embed "../demo/history.jsonl"
 const demo_report: Str = embed "../demo/report.txt"
 
+// The demo's periods and causes, without its programs and its allowance for extensions.
+const plain_terms = `"exclusive_days":365,"outer_limit_days":730,"request_days":90,`
+  + `"shared_release":"latest","earns_repeat":{"guide_star":true,"safe_mode":true,`
+  + `"wrong_target":false}`
+
+const plain_policy = "\{{plain_terms}}"
+
+const program_policy =
+  "\{{plain_terms}," + `"programs":{"survey":0,"small":180,"large":540},"extension_days":180}`
+
 const link_line = `{"date":"2027-01-01","type":"link","set":"a","team":"red","observations":["x"]}`
 const delivery_line = `{"date":"2027-01-02","type":"delivery","observation":"x"}`
 
@@ -218,20 +228,33 @@ fn january_failure(date: Str, observation: Str) -> List<Text> {
   january_history + [line(date, "failure", fields)]
 }
 
-fn refusal(datasets: [Str]) -> CommandResult {
-  complaint(
-    "the last report, of 2027-01-05, showed these as public, and this run wouldn't:\n"
-      + datasets.map(dataset => "  {dataset}\n").join("")
-      + "To go on, date a late event no earlier than 2027-01-05, or undo the change to the policy "
-      + "or the history."
-  )
+// This and the next two are what a run says when it's refused.
+fn taken_back(last_report_day: Str, dataset: Str) -> Text {
+  "the last report, of {last_report_day}, showed these as public, and this run wouldn't:\n"
+    + "  {dataset}\n"
+    + "To go on, date a late event no earlier than {last_report_day}, "
+    + "or undo the change to the policy or the history."
+}
+
+fn too_early(last_report_day: Str, dataset: Str) -> Text {
+  "the last report, of {last_report_day}, showed these as private, and this run would release them "
+    + "before that day:\n  {dataset}\n"
+    + "Some lines may be missing from the history, or the policy may have changed.\n"
+    + "To go on, restore the lines or the policy, "
+    + "date a late event no earlier than {last_report_day}, "
+    + "or start a new last report if the earlier release is meant."
+}
+
+fn too_far(line_number: Int, date: Str, today: Str, last_report_day: Str) -> Text {
+  "line {line_number}: {date} is more than a day after both this run's day, {today}, "
+    + "and the last report's, {last_report_day}"
 }
 
 test "a failure that's entered late can't make public data private" with scenarios {
   flags = each("", "--json")
   with_tool(() => {
     expect run(january_failure("2026-12-30", "m31"), "2027-01-06", flags, last: january_report)
-      == refusal(["m31 attempt 1"])
+      == complaint(taken_back("2027-01-05", "m31 attempt 1"))
   })
 }
 
@@ -239,14 +262,14 @@ test "a longer period can't make public data private" with scenarios {
   longer = demo_policy.replace("365", "400")
   with_tool(() => {
     expect run(january_history, "2027-01-06", policy: longer, last: january_report)
-      == refusal(["m31 attempt 1"])
+      == complaint(taken_back("2027-01-05", "m31 attempt 1"))
   })
 }
 
 test "public data can't be dropped from the history" with scenarios {
   with_tool(() => {
     expect run(january_history[..2] + january_history[3..], "2027-01-06", last: january_report)
-      == refusal(["m31 attempt 1"])
+      == complaint(taken_back("2027-01-05", "m31 attempt 1"))
   })
 }
 
@@ -304,11 +327,10 @@ test "a public dataset's date may move, as long as it's still public" with scena
 test "a run for a day before a release is refused, and says so" with scenarios {
   with_tool(() => {
     expect run(january_history, "2027-01-02", last: january_report).exit_code == 0
-    expect run(january_history, "2027-01-01", last: january_report) == CommandResult {
-      exit_code: 1,
-      stderr: refusal(["m31 attempt 1"]).stderr
-        + "This run is for an earlier day, 2027-01-01, so check that too.\n",
-    }
+    expect run(january_history, "2027-01-01", last: january_report) == complaint(
+      taken_back("2027-01-05", "m31 attempt 1")
+        + "\nThis run is for an earlier day, 2027-01-01, so check that too."
+    )
   })
 }
 
@@ -316,7 +338,7 @@ test "a refusal gives a long name whole, and a name can't add a line to it" with
   long = "NGC 224 ".repeat(200)
   with_tool(() => {
     expect run(january_history, "2027-01-06", last: january_report.replace("m31", long + `\nx`))
-      == refusal(["{long}\u{fffd}x attempt 1"])
+      == complaint(taken_back("2027-01-05", "{long}\u{fffd}x attempt 1"))
   })
 }
 
@@ -445,21 +467,22 @@ test "whatever has changed, a run is refused just for a far date, or data that's
 
     arguments = random_run(edit rng, events)
     unchecked = run_command("{arguments} --json").stdout
-    (last_day, today) = (day_in(last), day_in(unchecked))
+    (last_report_day, today) = (day_in(last), day_in(unchecked))
     dates = (read_file("history") else panic("it was written")).lines().map(one => "{one[9..19]}")
-    far = dates.find_where(date => day_before(date) > last_day and day_before(date) > today)
+    far = dates.find_where(date => day_before(date) > last_report_day and day_before(date) > today)
 
     before = datasets_in(last)
     public = datasets_in(unchecked).filter(now => now.is_public)
     lost = before.filter(was => was.is_public and not public.any(now => now.name == was.name))
     early = public.filter(now => {
-      now.release < last_day and before.any(was => was.name == now.name and not was.is_public)
+      now.release < last_report_day
+        and before.any(was => was.name == now.name and not was.is_public)
     })
 
     flags = if is_json { "--json" } else { "" }
     checked = run_command("{arguments} {flags} --last-report last")
     if far is some(at) {
-      expect checked == too_far(at + 1, dates[at], today, last_day)
+      expect checked == complaint(too_far(at + 1, dates[at], today, last_report_day))
     } else if lost.is_empty() and early.is_empty() {
       expect checked == CommandResult { stdout: run_command("{arguments} {flags}").stdout }
     } else {
@@ -541,10 +564,6 @@ test "a link starts the outer limit on the eve of a release, but not on its day"
     )
   })
 }
-
-const program_policy = `{"exclusive_days":365,"outer_limit_days":730,"request_days":90,`
-  + `"shared_release":"latest","earns_repeat":{"guide_star":true,"safe_mode":true,`
-  + `"wrong_target":false},"programs":{"survey":0,"small":180,"large":540},"extension_days":180}`
 
 test "each program has its own period, and a survey has none" with scenarios {
   history = [
@@ -787,7 +806,6 @@ test "a misspelled program stops the replay" with scenarios {
 }
 
 test "a policy in the old form allows no extension, and gets no table of periods" with scenarios {
-  policy = program_policy.cut_text(`,"programs"`).0 + "}"
   history = [
     line("2025-01-01", "link", `"set":"a","team":"red","observations":["m31"]`),
     line("2025-02-01", "delivery", `"observation":"m31"`),
@@ -795,7 +813,7 @@ test "a policy in the old form allows no extension, and gets no table of periods
   ]
 
   with_tool(() => {
-    expect run(history, "2025-06-01", policy: policy) == CommandResult {
+    expect run(history, "2025-06-01", policy: plain_policy) == CommandResult {
       stdout: """
         As of 2025-06-01
 
@@ -844,16 +862,10 @@ test "an extension that's entered late can't make public data private" with scen
     + "\n"
   with_tool(() => {
     expect run(history[..5], "2025-08-12", policy: program_policy, last: last).exit_code == 0
-    expect run(history, "2025-08-12", policy: program_policy, last: last) == CommandResult {
-      exit_code: 1,
-      stderr: refusal(["m31 attempt 1"]).stderr.replace("2027-01-05", "2025-08-11"),
-    }
+    expect run(history, "2025-08-12", policy: program_policy, last: last)
+      == complaint(taken_back("2025-08-11", "m31 attempt 1"))
   })
 }
-
-const plain_policy = `{"exclusive_days":365,"outer_limit_days":730,"request_days":90,`
-  + `"shared_release":"latest","earns_repeat":{"guide_star":true,"safe_mode":true,`
-  + `"wrong_target":false}}`
 
 test "a correction that earns a repeat starts the time to ask" with scenarios {
   history = [
@@ -1236,19 +1248,11 @@ fn extension_on(date: Str, days: Int) -> Text {
   line(date, "extend_access", "\"set\":\"a\",\"days\":{days}")
 }
 
-fn early_list(last_day: Str, dataset: Str) -> Text {
-  "the last report, of {last_day}, showed these as private, and this run would release them "
-    + "before that day:\n  {dataset}\n"
-    + "Some lines may be missing from the history, or the policy may have changed.\n"
-    + "To go on, restore the lines or the policy, date a late event no earlier than {last_day}, "
-    + "or start a new last report if the earlier release is meant."
-}
-
 test "a history that has lost its last line can't publish data early" with scenarios {
   with_tool(() => {
     last = run(x_history + [extension_on("2025-12-01", 100)], "2026-01-09", "--json").stdout
     expect run(x_history, "2026-01-10", last: last)
-      == complaint(early_list("2026-01-09", "x attempt 1"))
+      == complaint(too_early("2026-01-09", "x attempt 1"))
   })
 }
 
@@ -1276,7 +1280,7 @@ test "a late waiver is refused until it's dated on the last report's day" with s
     last = run(x_history, "2025-06-10", "--json").stdout
     late = [line("2025-06-09", "waive_access", `"set":"a"`)]
     expect run(x_history + late, "2025-06-11", last: last)
-      == complaint(early_list("2025-06-10", "x attempt 1"))
+      == complaint(too_early("2025-06-10", "x attempt 1"))
 
     redated = [line("2025-06-10", "waive_access", `"set":"a"`)]
     expect run(x_history + survey + redated, "2025-06-11", last: last).stdout.contains("""
@@ -1296,7 +1300,7 @@ test "a shorter period can't publish data from before the last report's day" wit
       last: last,
     ).exit_code == 0
     expect run(x_history, "2025-06-11", policy: demo_policy.replace("365", "158"), last: last)
-      == complaint(early_list("2025-06-10", "x attempt 1"))
+      == complaint(too_early("2025-06-10", "x attempt 1"))
   })
 }
 
@@ -1304,42 +1308,32 @@ test "data that would be taken back and data that would be early get a list each
   waiver = line("2027-01-04", "waive_access", `"set":"pulsars"`)
   with_tool(() => {
     expect run(january_failure("2026-12-30", "m31") + [waiver], "2027-01-06", last: january_report)
-      == CommandResult {
-        exit_code: 1,
-        stderr: refusal(["m31 attempt 1"]).stderr
-          + early_list("2027-01-05", "crab attempt 1")
-          + "\n",
-      }
+      == complaint(
+        taken_back("2027-01-05", "m31 attempt 1") + "\n" + too_early("2027-01-05", "crab attempt 1")
+      )
   })
-}
-
-fn too_far(line_number: Int, date: Str, today: Str, last_day: Str) -> CommandResult {
-  complaint(
-    "line {line_number}: {date} is more than a day after both this run's day, {today}, "
-      + "and the last report's, {last_day}"
-  )
 }
 
 test "an extension with a mistyped year stops the run, and isn't skipped" with scenarios {
   // Neither a later line, which is then out of order, nor an early release is blamed instead.
   later: List<Text> = each([], [extension_on("2025-12-02", 1)], [extension_on("2062-12-01", 1)])
-  last_day = each("2026-01-01", "2026-01-09")
+  last_report_day = each("2026-01-01", "2026-01-09")
   with_tool(() => {
-    last = run(x_history + [extension_on("2025-12-01", 100)], last_day, "--json").stdout
+    last = run(x_history + [extension_on("2025-12-01", 100)], last_report_day, "--json").stdout
     expect run(x_history + [extension_on("2052-12-01", 100)] + later, "2026-01-02", last: last)
-      == too_far(3, "2052-12-01", "2026-01-02", last_day)
+      == complaint(too_far(3, "2052-12-01", "2026-01-02", last_report_day))
   })
 }
 
 test "an event may be one day after the later of the run's day and the last report's"
     with scenarios {
-  (last_day, today) = each(("2025-06-10", "2025-06-11"), ("2025-06-11", "2025-06-05"))
+  (last_report_day, today) = each(("2025-06-10", "2025-06-11"), ("2025-06-11", "2025-06-05"))
   history = x_history + [extension_on("2025-06-12", 10)]
   with_tool(() => {
-    last = run(x_history, last_day, "--json").stdout
+    last = run(x_history, last_report_day, "--json").stdout
     expect run(history, today, last: last) == CommandResult { stdout: run(x_history, today).stdout }
     expect run(history + ["", extension_on("2025-06-13", 20)], today, last: last)
-      == too_far(5, "2025-06-13", today, last_day)
+      == complaint(too_far(5, "2025-06-13", today, last_report_day))
   })
 }
 

@@ -1,6 +1,6 @@
 // Correcting the cause of a failure.
 import server/scenarios { CommandResult }
-import ../main { complaint, line, plain_policy, run, with_tool }
+import ../main { complaint, demo_policy, line, plain_policy, run, with_tool }
 
 test "a correction that earns a repeat starts the time to ask" with scenarios {
   history = [
@@ -187,6 +187,147 @@ test "a repeat's cause can be corrected more than once" with scenarios {
   with_tool(() => {
     expect run(history, "2025-08-10", "--json", policy: plain_policy)
       == CommandResult { stdout: expected + "\n" }
+  })
+}
+
+test "a correction earns no second repeat once the first has been delivered" with scenarios {
+  history = [
+    line("2025-01-01", "link", `"set":"a","team":"red","observations":["x"]`),
+    line("2025-02-01", "failure", `"observation":"x","cause":"guide_star"`),
+    line("2025-02-02", "request_repeat", `"set":"a","observation":"x"`),
+    line("2025-04-01", "delivery", `"observation":"x","attempt":2`),
+    line("2025-05-01", "correct_cause", `"observation":"x","cause":"wrong_target"`),
+    line("2025-06-01", "correct_cause", `"observation":"x","cause":"safe_mode"`),
+    line("2025-06-02", "request_repeat", `"set":"a","observation":"x"`),
+  ]
+
+  with_tool(() => {
+    expect run(history, "2025-06-03") == CommandResult {
+      stdout: """
+        As of 2025-06-03
+
+        Sets
+        set  team  completed   access ends  by
+        a    red   2025-04-01  2026-04-01   period
+
+        Outstanding repeats: none
+
+        Datasets
+        observation  attempt  quality  delivered   release     readers
+        x            2        good     2025-04-01  2026-04-01  only red
+
+        Declined events
+        date        event               reason
+        2025-06-02  a asks to repeat x  the observation hasn't failed
+
+        """,
+    }
+  })
+}
+
+test "after a release, a correction that earns a repeat keeps only the repeat private"
+    with scenarios {
+  history = [
+    line("2024-01-01", "link", `"set":"a","team":"red","observations":["x","y"],"program":"small"`),
+    line("2024-02-01", "delivery", `"observation":"x"`),
+    line("2024-03-01", "failure", `"observation":"y","cause":"wrong_target"`),
+    line("2024-10-01", "correct_cause", `"observation":"y","cause":"guide_star"`),
+    line("2024-10-02", "request_repeat", `"set":"a","observation":"y"`),
+    line("2025-01-15", "delivery", `"observation":"y","attempt":2`),
+  ]
+
+  with_tool(() => {
+    expect run(history, "2025-02-01") == CommandResult {
+      stdout: """
+        As of 2025-02-01
+
+        Sets
+        set  team  completed   access ends  by
+        a    red   2025-01-15  2025-07-14   period
+
+        Periods
+        set  program  days  of which extended
+        a    small    180   0
+
+        Outstanding repeats: none
+
+        Datasets
+        observation  attempt  quality  delivered   release     readers
+        x            1        good     2024-02-01  2024-08-28  everyone
+        y            2        good     2025-01-15  2025-07-14  only red
+
+        Declined events: none
+
+        """,
+    }
+  })
+}
+
+test "a correction gives a new time to ask, except to a set that has waived the repeat"
+    with scenarios {
+  history = [
+    line("2025-01-01", "link", `"set":"a","team":"red","observations":["x"]`),
+    line("2025-01-01", "link", `"set":"b","team":"blue","observations":["x"]`),
+    line("2025-02-01", "delivery", `"observation":"x"`),
+    line("2025-02-10", "failure", `"observation":"x","cause":"guide_star"`),
+    line("2025-02-15", "waive_repeat", `"set":"a","observation":"x"`),
+    line("2025-06-01", "correct_cause", `"observation":"x","cause":"wrong_target"`),
+    line("2025-07-01", "correct_cause", `"observation":"x","cause":"safe_mode"`),
+    line("2025-07-02", "request_repeat", `"set":"a","observation":"x"`),
+  ]
+
+  expected = `{"report":{"today":"2025-07-03","sets":[{"set":"a","team":"red",`
+    + `"completed":"2025-02-15","access_ends":"2026-02-15","basis":"period"},{"set":"b",`
+    + `"team":"blue","access_ends":"2026-09-30","basis":"period"}],`
+    + `"repeats":[{"observation":"x","attempt":2,"cause":"safe_mode",`
+    + `"request_by":"2025-09-29","sets":["b"]}],"datasets":[{"observation":"x","attempt":1,`
+    + `"has_failed":true,"delivered":"2025-02-01","release":"2026-09-30",`
+    + `"readers":{"teams":["red","blue"]}}]},"declined":[{"date":"2025-07-02",`
+    + `"action":{"type":"request_repeat","set":"a","observation":"x"},`
+    + `"reason":"already_waived"}]}`
+  with_tool(() => {
+    expect run(history, "2025-07-03", "--json") == CommandResult { stdout: expected + "\n" }
+  })
+}
+
+test "under the earliest rule, a correction can bring another set's data forward" with scenarios {
+  history = [
+    line("2025-01-01", "link", `"set":"a","team":"red","observations":["x"]`),
+    line(
+      "2025-01-01",
+      "link",
+      `"set":"b","team":"blue","observations":["x","y"],"program":"small"`,
+    ),
+    line("2025-02-01", "delivery", `"observation":"x"`),
+    line("2025-03-01", "failure", `"observation":"y","cause":"guide_star"`),
+    line("2025-03-02", "correct_cause", `"observation":"y","cause":"wrong_target"`),
+  ]
+
+  policy = demo_policy.replace("latest", "earliest")
+  with_tool(() => {
+    expect run(history, "2025-08-29", policy: policy) == CommandResult {
+      stdout: """
+        As of 2025-08-29
+
+        Sets
+        set  team  completed   access ends  by
+        a    red   2025-02-01  2026-02-01   period
+        b    blue  2025-03-02  2025-08-29   period
+
+        Periods
+        set  program  days  of which extended
+        b    small    180   0
+
+        Outstanding repeats: none
+
+        Datasets
+        observation  attempt  quality  delivered   release     readers
+        x            1        good     2025-02-01  2025-08-29  everyone
+
+        Declined events: none
+
+        """,
+    }
   })
 }
 

@@ -1,4 +1,4 @@
-// When a set's outer limit starts, and what it ends.
+// When a set's outer limit starts.
 import server/scenarios { CommandResult }
 import ../main { line, run, with_tool }
 

@@ -191,6 +191,45 @@ test "extensions add up to the allowance, until the day that access ends" with s
   })
 }
 
+test "identical extensions are separate grants, until the allowance runs out" with scenarios {
+  history: List<Text> = [
+    line("2025-01-01", "link", `"set":"a","team":"red","observations":["x"]`),
+    "",
+    line("2025-01-02", "delivery", `"observation":"x"`),
+    line("2025-06-01", "extend_access", `"set":"a","days":70`),
+    line("2025-06-01", "extend_access", `"set":"a","days":70`),
+    line("2025-06-01", "extend_access", `"set":"a","days":70`),
+    line("2052-01-01", "waive_access", `"set":"a"`),
+  ]
+
+  with_tool(() => {
+    expect run(history, "2026-01-02") == CommandResult {
+      stdout: """
+        As of 2026-01-02
+
+        Sets
+        set  team  completed   access ends  by
+        a    red   2025-01-02  2026-05-22   period
+
+        Periods
+        set  program  days  of which extended
+        a             505   140
+
+        Outstanding repeats: none
+
+        Datasets
+        observation  attempt  quality  delivered   release     readers
+        x            1        good     2025-01-02  2026-05-22  only red
+
+        Declined events
+        date        event                    reason
+        2025-06-01  a asks for 70 more days  that's more than the policy allows
+
+        """,
+    }
+  })
+}
+
 test "a reopened set can be extended, but not a waived one or a survey" with scenarios {
   history = [
     line("2024-01-01", "link", `"set":"a","team":"red","observations":["m31"],"program":"small"`),

@@ -7,9 +7,9 @@ import time
 import ./src/archive
 import ./src/dataset
 import ./src/days
+import ./src/declined
 import ./src/history
 import ./src/linked_set
-import ./src/observation
 import ./src/policy as policies
 import ./src/replay as replays
 import ./src/report
@@ -51,7 +51,7 @@ pub type Names = history.Names
 pub type Replay = replays.Replay
 pub type BadEvent = replays.BadEvent
 pub type DeclinedEvent = replays.DeclinedEvent
-pub type Declined = observation.Declined
+pub type Declined = declined.Declined
 pub type Problem = archive.Problem
 pub type Report = report.Report
 pub type SetRow = report.SetRow

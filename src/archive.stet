@@ -10,20 +10,21 @@ import ./corrections {
   shortens_no_period, unmoved_past_keeps_periods,
 }
 import ./dataset { Dataset }
-import ./days { Day, date_of, first_day, last_day }
+import ./days { Day, date_of, first_calendar_day, last_calendar_day }
+import ./declined { Declined }
 import ./exclusive_period { due_releases_are_not_early, publishes_nothing_early }
 import ./history { AccessWaiver, Action, Delivery, Event, Extension, FailureReport, Link, Repeat }
 import ./linked_set { LinkedSet, Program }
-import ./observation { Attempt, Declined, Failure, Observation }
+import ./observation { Attempt, Failure, Observation }
 import ./outer_limits {
   all_started_with_data, are_within_limits, deadlines_are_limits, had_unreleased_data,
   reaches_a_limit, start_limits, with_limit,
 }
 import ./policy { Name, Policy }
 import ./recording {
-  can_reach, effect_loses_no_repeat, fits, has_effect, has_no_access, has_open_repeat,
-  has_the_attempts, has_the_limits, has_the_periods, has_the_sets, has_the_waivers, is_in_calendar,
-  is_owed, is_private, loses_no_repeat, names_fit, took_effect,
+  accepts_day, can_reach, effect_loses_no_repeat, fits, has_effect, has_no_access, has_open_repeat,
+  has_the_attempts, has_the_limits, has_the_periods, has_the_sets, has_the_waivers, is_owed,
+  is_private, loses_no_repeat, names_fit, took_effect,
 }
 import ./schedule {
   Observations, Sets, are_joined, delays_at_most, is_completion, is_scheduled,
@@ -32,6 +33,8 @@ import ./schedule {
 
 pub type Archive {
   pub readonly policy: Policy,
+
+  // The day that it has reached, by its latest event or `advance`. That needn't be the real day.
   pub readonly today: Day,
   pub readonly real_day: Day? = none,  // none until the caller says what day it really is
   internal readonly sets: Map<Name, LinkedSet> = Map(),
@@ -136,10 +139,12 @@ pub Problem is Shown {
 }
 
 pub fn Archive.new(policy: Policy) -> Archive {
-  claim identical(result.policy, policy) and result.today == first_day and result.sets.is_empty()
+  claim identical(result.policy, policy)
+    and result.today == first_calendar_day
+    and result.sets.is_empty()
   claim result.real_day is none
 
-  Archive { policy, today: first_day }
+  Archive { policy, today: first_calendar_day }
 }
 
 // Says what day it really is, in place of any day that was given before. From then on, `record` and
@@ -184,7 +189,7 @@ pub fn Archive.record(edit self, event: Event) -> Declined? fails Problem {
 
   // A set that asks in time for a repeat that it has earned gets it, whoever else has asked.
   claim if event.action is :request_repeat(asked)
-      and is_in_calendar(old self, event.date.day_number())
+      and accepts_day(old self, event.date.day_number())
       and is_owed(old self, asked.set, asked.observation, event.date.day_number()) {
     succeeds
       and has_open_repeat(self, asked.observation)
@@ -220,7 +225,7 @@ pub fn Archive.record(edit self, event: Event) -> Declined? fails Problem {
   claim publishes_nothing_early(old self, self) by { due_releases_are_not_early(old self, self) }
 
   longest_span = max(@policy.outer_limit_days, @policy.request_days)
-  if event.date.day_number() + longest_span > last_day { fail :past_the_calendar }
+  if event.date.day_number() + longest_span > last_calendar_day { fail :past_the_calendar }
   @check(event.action)
   @advance(event.date)
 
@@ -351,24 +356,31 @@ fn join_all(edit observations: Map<Name, Observation>, names: [Name], set: Name)
 }
 
 spec fn has_joined(
-  was: Map<Name, Observation>,
-  now: Map<Name, Observation>,
+  old_observations: Map<Name, Observation>,
+  observations: Map<Name, Observation>,
   names: [Name],
   set: Name,
 ) -> Bool {
   every name: Name {
     if not names.has(name) {
-      identical(now.get(name), was.get(name))
+      identical(observations.get(name), old_observations.get(name))
     } else {
-      now.has(name)
-        and now[name].sets.has(set)
-        and now[name].waiver(set) is none
-        and now[name].attempts == (if was.has(name) { was[name].attempts } else { [Attempt {}] })
+      observations.has(name)
+        and observations[name].sets.has(set)
+        and observations[name].waiver(set) is none
+        and observations[name].attempts
+          == (if old_observations.has(name) {
+            old_observations[name].attempts
+          } else {
+            [Attempt {}]
+          })
         and every other: Name {
           if other != set {
-            had = was.has(name) and was[name].sets.has(other)
-            now[name].sets.has(other) == had
-              and if had { now[name].sets[other] == was[name].sets[other] }
+            had = old_observations.has(name) and old_observations[name].sets.has(other)
+            observations[name].sets.has(other) == had
+              and if had {
+                observations[name].sets[other] == old_observations[name].sets[other]
+              }
           }
         }
     }

@@ -149,7 +149,7 @@ test "an event that doesn't fit the history changes nothing" {
   before = copy archive
   expect archive.record(delivery(4, "y")) fails :backdated(_)
   expect archive.advance(date_of(4)) fails :backdated(_)
-  expect archive.record(delivery(last_day - 29, "y")) fails :past_the_calendar
+  expect archive.record(delivery(last_calendar_day - 29, "y")) fails :past_the_calendar
   expect archive.record(link(6, "a", "blue", ["z"])) fails :set_exists("a")
   expect archive.record(link(6, "b", "blue", ["z", "x", "z"])) fails :listed_twice("z")
   expect archive.record(link(6, "b", "blue", ["z"], "smal")) fails :unknown_program("smal")
@@ -190,7 +190,7 @@ test "the real day can be moved either way, and lets no time pass" {
 }
 
 test "a release can fall on the calendar's last day" {
-  expect after([delivery(last_day - 30, "x")]).release("x") == last_day
+  expect after([delivery(last_calendar_day - 30, "x")]).release("x") == last_calendar_day
 }
 
 test "a program's period replaces the usual one, each time that it starts" {

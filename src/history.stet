@@ -27,7 +27,11 @@ pub type Names = List<Name> where not it.is_empty(), "can't be empty"
 pub data Link { set: Name, team: Name, observations: Names, program: Name? = none }
 
 pub data Delivery { observation: Name, attempt: AttemptNumber = 1 }
+
+// Gives the cause of an attempt's failure: the first one in `failure`, or a new one in
+// `correct_cause`.
 pub data FailureReport { observation: Name, attempt: AttemptNumber = 1, cause: Name }
+
 pub data Repeat { set: Name, observation: Name }
 pub data AccessWaiver { set: Name }
 pub data Extension { set: Name, days: ExtraDays }

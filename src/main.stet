@@ -28,10 +28,10 @@ Options is cli.Cli {
 // A file could be read, but it's wrong.
 type BadInput { message: Text }
 
-// The report for `today` contradicts the one for `last_day`.
+// The report for `today` contradicts the one for `last_report_day`.
 type Refusal {
   today: time.Date,
-  last_day: time.Date,
+  last_report_day: time.Date,
   withdrawn: List<DatasetRow> = [],  // public then, and private or missing now
   early: List<DatasetRow> = [],      // private then, and now public from before that day
 }
@@ -58,12 +58,12 @@ fn read_history(file: cli.FileOrDash) -> History {
 }
 
 // Stops at an event that's too far ahead to be real. The spare day allows for time zones.
-fn History.check_dates(self, today: time.Date, last_day: time.Date) fails BadInput {
-  latest = max(today.day_number(), last_day.day_number()) + 1
+fn History.check_dates(self, today: time.Date, last_report_day: time.Date) fails BadInput {
+  latest = max(today.day_number(), last_report_day.day_number()) + 1
   at = @events.find_where(event => event.date.day_number() > latest) else return
   fail BadInput {
     message: "line {@lines[at]}: {@events[at].date} is more than a day after both this run's day, "
-      + "{today}, and the last report's, {last_day}",
+      + "{today}, and the last report's, {last_report_day}",
   }
 }
 
@@ -80,11 +80,11 @@ fn replay_files(options: Options) -> Replay {
   // Given its last report, it returns no report that hides or leaves out what that one published.
   claim if succeeds and options.last_report is not none {
     any read_report(_) returned last {
-      every was in last.datasets {
-        was.readers is not :everyone or any now in result.report.datasets {
-          now.observation == was.observation
-            and now.attempt == was.attempt
-            and now.readers is :everyone
+      every earlier in last.datasets {
+        earlier.readers is not :everyone or any row in result.report.datasets {
+          row.observation == earlier.observation
+            and row.attempt == earlier.attempt
+            and row.readers is :everyone
         }
       }
     }
@@ -93,11 +93,11 @@ fn replay_files(options: Options) -> Replay {
   // Nor one that shows as public, from before that one's day, what it showed as private.
   claim if succeeds and options.last_report is not none {
     any read_report(_) returned last {
-      every now in result.report.datasets {
-        if now.readers is :everyone and now.release < last.today {
-          every was in last.datasets {
-            if was.observation == now.observation and was.attempt == now.attempt {
-              was.readers is :everyone
+      every row in result.report.datasets {
+        if row.readers is :everyone and row.release < last.today {
+          every earlier in last.datasets {
+            if earlier.observation == row.observation and earlier.attempt == row.attempt {
+              earlier.readers is :everyone
             }
           }
         }
@@ -136,7 +136,7 @@ fn replay_files(options: Options) -> Replay {
 
 // Makes both checks, so that one refusal names every dataset.
 fn compare(report: Report, last: Report) fails Refusal {
-  var refusal = Refusal { today: report.today, last_day: last.today }
+  var refusal = Refusal { today: report.today, last_report_day: last.today }
   report.check_keeps_public(last) catch e { refusal.withdrawn = e.datasets }
   report.check_none_early(last) catch e { refusal.early = e.datasets }
   if not refusal.withdrawn.is_empty() or not refusal.early.is_empty() { fail refusal }
@@ -146,26 +146,29 @@ fn compare(report: Report, last: Report) fails Refusal {
 fn Refusal.explain(self) -> Text {
   var lines = List<Text>()
   if not @withdrawn.is_empty() {
-    lines.push("the last report, of {@last_day}, showed these as public, and this run wouldn't:")
+    lines.push(
+      "the last report, of {@last_report_day}, showed these as public, and this run wouldn't:"
+    )
     lines.append(@withdrawn.map(list_item))
     lines.push(
-      "To go on, date a late event no earlier than {@last_day}, "
+      "To go on, date a late event no earlier than {@last_report_day}, "
         + "or undo the change to the policy or the history."
     )
-    if @today < @last_day {
+    if @today < @last_report_day {
       lines.push("This run is for an earlier day, {@today}, so check that too.")
     }
   }
 
   if not @early.is_empty() {
     lines.push(
-      "the last report, of {@last_day}, showed these as private, "
+      "the last report, of {@last_report_day}, showed these as private, "
         + "and this run would release them before that day:"
     )
     lines.append(@early.map(list_item))
     lines.push("Some lines may be missing from the history, or the policy may have changed.")
     lines.push(
-      "To go on, restore the lines or the policy, date a late event no earlier than {@last_day}, "
+      "To go on, restore the lines or the policy, "
+        + "date a late event no earlier than {@last_report_day}, "
         + "or start a new last report if the earlier release is meant."
     )
   }

@@ -3,7 +3,7 @@
 import json
 import random
 import ./archive { Archive }
-import ./days { date_of, first_day, last_day }
+import ./days { date_of, first_calendar_day, last_calendar_day }
 import ./helpers {
   correct_cause, delivery, extend_access, failure, link, request_repeat, waive_access, waive_repeat,
 }
@@ -112,7 +112,9 @@ fn Model.set_at(self, set: Name) -> Int? { @sets.find_where(one => one.name == s
 
 // Returns whether the action has an effect, or none if it doesn't fit the history.
 fn Model.apply(edit self, action: Action) -> Bool? {
-  if last_day - @today < max(@policy.outer_limit_days, @policy.request_days) { return none }
+  if last_calendar_day - @today < max(@policy.outer_limit_days, @policy.request_days) {
+    return none
+  }
 
   match action {
     :link(new) => {
@@ -301,8 +303,8 @@ fn random_event(edit rng: random.Rng, model: Model) -> Event {
 // A run starts on one of these days. One near the end has its last events refused.
 table Era        | start: Int {
   ordinary       | 0
-  calendar_start | first_day
-  calendar_end   | last_day - 40
+  calendar_start | first_calendar_day
+  calendar_end   | last_calendar_day - 40
 }
 
 type Span = Int where 0 <= it <= 15
@@ -343,7 +345,7 @@ test "the library agrees with the model after every event and on every day" (
   var history = List<Event>(), daily_reports = List<Report>(), declined = List<DeclinedEvent>()
   archive.advance(date_of(model.today))
   for _ in 0..125 {
-    if rng.below(3) == 0 and model.today < last_day {
+    if rng.below(3) == 0 and model.today < last_calendar_day {
       daily_reports.push(Report.of(archive))
       model.next_day()
       if knows_real_day { archive.set_real_day(date_of(model.today)) }
@@ -352,8 +354,8 @@ test "the library agrees with the model after every event and on every day" (
       event = random_event(edit rng, model)
 
       // The model never sees the mistyped event, so it has to change nothing.
-      if archive.real_day is not none and model.today < last_day {
-        mistyped = date_of(min(model.today + 1 + rng.below(40), last_day))
+      if archive.real_day is not none and model.today < last_calendar_day {
+        mistyped = date_of(min(model.today + 1 + rng.below(40), last_calendar_day))
         expect archive.record(Event { ..event, date: mistyped }) fails _
       }
 

@@ -1,6 +1,7 @@
 // The attempts at one observation, and the repeats that their failures earn.
 import ./dataset { Dataset }
 import ./days { Day, has_come }
+import ./declined { Declined }
 import ./policy { Name, Policy }
 
 pub data Failure {
@@ -39,10 +40,10 @@ pub spec fn Observation.has_only_earned_repeats(self, policy: Policy) -> Bool {
   }
 }
 
-// Every dataset that `was` had made public by `today` is still here, with the same dates.
-pub spec fn Observation.keeps_public(self, was: Observation, today: Int) -> Bool {
-  @attempts.size >= was.attempts.size and every at in 0..was.attempts.size {
-    if was.attempts[at].dataset is some(dataset) and dataset.release <= today {
+// Every dataset that `before` had made public by `today` is still here, with the same dates.
+pub spec fn Observation.keeps_public(self, before: Observation, today: Int) -> Bool {
+  @attempts.size >= before.attempts.size and every at in 0..before.attempts.size {
+    if before.attempts[at].dataset is some(dataset) and dataset.release <= today {
       @attempts[at].dataset == dataset
     }
   }
@@ -55,21 +56,6 @@ pub type Status =
   | succeeded
   | earned_repeat(Int)  // a team may ask for it up to and including this day
   | failed_for_good
-
-// Why an event that fits the history has no effect.
-pub table Declined    | message: Str {
-  already_delivered   | "its data was already delivered"
-  already_failed      | "its failure was already reported"
-  already_waived      | "the set already waived this"
-  not_failed          | "the observation hasn't failed"
-  repeat_already_open | "a repeat is already open"
-  cause_not_eligible  | "the cause doesn't earn a repeat"
-  too_late            | "the time to ask for a repeat has run out"
-  access_ended        | "its access has already ended"
-  over_allowance      | "that's more than the policy allows"
-  no_failure          | "that attempt hasn't failed"
-  same_cause          | "that's already its cause"
-}
 
 pub fn Observation.new(set: Name) -> Observation {
   Observation { attempts: [Attempt {}], sets: Map.of_pairs([(set, none)]) }
@@ -140,17 +126,17 @@ pub fn Observation.correct_cause(
     }
   }
 
-  was = @attempts[at].failure else return :no_failure
-  if cause == was.cause { return :same_cause }
+  standing = @attempts[at].failure else return :no_failure
+  if cause == standing.cause { return :same_cause }
 
   // An open repeat needs a cause that qualifies, and can't be taken from the team that asked.
   is_repeat_open = at == @attempts.size - 2 and @status(policy) is :repeat_open
   if is_repeat_open and not policy.qualifies(cause) { return :repeat_already_open }
 
-  @attempts[at].failure = match (policy.qualifies(was.cause), policy.qualifies(cause)) {
+  @attempts[at].failure = match (policy.qualifies(standing.cause), policy.qualifies(cause)) {
     (false, true) => Failure { day: today, cause }
-    (true, false) => Failure { day: was.day, cause, disqualified: today }
-    (true, true) | (false, false) => Failure { ..was, cause }
+    (true, false) => Failure { day: standing.day, cause, disqualified: today }
+    (true, true) | (false, false) => Failure { ..standing, cause }
   }
 
   none
@@ -159,16 +145,16 @@ pub fn Observation.correct_cause(
 // A failure that comes to qualify is as if it were reported today. One that stops qualifying does
 // so today. Otherwise only the name changes.
 pub spec fn corrected(failure: Failure?, cause: Name, policy: Policy, today: Day) -> Failure? {
-  was = try failure
-  did_qualify = policy.earns_repeat.get(was.cause) == true
+  standing = try failure
+  did_qualify = policy.earns_repeat.get(standing.cause) == true
   does_qualify = policy.earns_repeat.get(cause) == true
-  if does_qualify == did_qualify { return Failure { ..was, cause } }
+  if does_qualify == did_qualify { return Failure { ..standing, cause } }
   if does_qualify { return Failure { day: today, cause } }
-  Failure { ..was, cause, disqualified: today }
+  Failure { ..standing, cause, disqualified: today }
 }
 
 // Says why `set` can't have a new repeat today, or returns none if it can.
-fn Observation.refusal(self, set: Name, policy: Policy, today: Day) -> Declined? {
+fn Observation.reason_to_decline(self, set: Name, policy: Policy, today: Day) -> Declined? {
   require @sets.has(set)
 
   if @sets[set] is not none { return :already_waived }
@@ -194,7 +180,7 @@ pub fn Observation.request_repeat(edit self, set: Name, policy: Policy, today: D
   claim @attempts == if result is none { old @attempts + [Attempt {}] } else { old @attempts }
   claim identical(@sets, old @sets)
 
-  if @refusal(set, policy, today) is some(reason) { return reason }
+  if @reason_to_decline(set, policy, today) is some(reason) { return reason }
   @attempts.push(Attempt {})
   none
 }
@@ -207,8 +193,8 @@ pub fn Observation.waive_repeat(edit self, set: Name, policy: Policy, today: Day
   claim @attempts == old @attempts
   claim every other: Name { other == set or @sets.get(other) == (old @sets).get(other) }
 
-  refusal = @refusal(set, policy, today)
-  if refusal is not none and refusal != :repeat_already_open { return refusal }
+  reason = @reason_to_decline(set, policy, today)
+  if reason is not none and reason != :repeat_already_open { return reason }
   @sets[set] = today
   none
 }
@@ -300,8 +286,8 @@ fn Observation.outcome_day(self, policy: Policy) -> Int? {
 pub fn Observation.reschedule(edit self, wanted: Day, today: Day) {
   claim @only_releases_moved(old self, today)
   claim every at, attempt in @attempts {
-    if (old @attempts)[at].dataset is some(was) and was.release > today {
-      attempt.dataset?.release == min(max(wanted, today), was.deadline)
+    if (old @attempts)[at].dataset is some(before) and before.release > today {
+      attempt.dataset?.release == min(max(wanted, today), before.deadline)
     }
   }
 
@@ -311,24 +297,25 @@ pub fn Observation.reschedule(edit self, wanted: Day, today: Day) {
 }
 
 // The two differ only in the release dates of data that was still private on `today`.
-pub spec fn Observation.only_releases_moved(self, was: Observation, today: Int) -> Bool {
-  @keeps_public(was, today)
-    and @attempts.size == was.attempts.size
-    and identical(@sets, was.sets)
+pub spec fn Observation.only_releases_moved(self, before: Observation, today: Int) -> Bool {
+  @keeps_public(before, today)
+    and @attempts.size == before.attempts.size
+    and identical(@sets, before.sets)
     and every at, attempt in @attempts {
-      attempt.failure == was.attempts[at].failure
-        and attempt.dataset?.delivered == was.attempts[at].dataset?.delivered
-        and attempt.dataset?.deadline == was.attempts[at].dataset?.deadline
+      attempt.failure == before.attempts[at].failure
+        and attempt.dataset?.delivered == before.attempts[at].dataset?.delivered
+        and attempt.dataset?.deadline == before.attempts[at].dataset?.deadline
     }
 }
 
 // Moving a release doesn't change what any set is waiting for.
-pub proof fn releases_settle_nothing(was: Observation, now: Observation, today: Int) {
-  about now.only_releases_moved(was, today)
+pub proof fn releases_settle_nothing(before: Observation, after: Observation, today: Int) {
+  about after.only_releases_moved(before, today)
 
-  require now.only_releases_moved(was, today)
+  require after.only_releases_moved(before, today)
 
   claim every waiver: Day?, policy: Policy, day: Int {
-    are_settled(now.attempts, waiver, policy, day) == are_settled(was.attempts, waiver, policy, day)
+    are_settled(after.attempts, waiver, policy, day)
+      == are_settled(before.attempts, waiver, policy, day)
   }
 }

@@ -60,8 +60,8 @@ pub fn start_limits(edit sets: Sets, observation: Observation, policy: Policy, t
 
 // The set as it is once it has, or hasn't, got data today.
 pub spec fn with_limit(set: LinkedSet?, gets_data: Bool, today: Day) -> LinkedSet? {
-  was = try set
-  if gets_data and was.started is none { LinkedSet { ..was, started: today } } else { was }
+  before = try set
+  if gets_data and before.started is none { LinkedSet { ..before, started: today } } else { before }
 }
 
 pub spec fn all_started_with_data(sets: Sets, observations: Observations) -> Bool {

@@ -13,7 +13,10 @@ pub type Sharing = earliest | latest
 pub data Policy {
   exclusive_days: Days,    // counted from the day that a set is complete
   outer_limit_days: Days,  // counted from the day that a set first has new or private data
-  request_days: Days,      // to ask for a repeat, counted from the report of the failure
+
+  // The time to ask for a repeat, counted from the report of the failure, or from a correction that
+  // makes its cause qualify.
+  request_days: Days,
   shared_release: Sharing,
 
   // This lists every cause, so that a misspelled one is noticed and doesn't cost a team its repeat.

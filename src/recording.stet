@@ -2,13 +2,13 @@
 part proofs/recording
 
 import ./archive { Archive }
-import ./days { Day, last_day }
+import ./days { Day, last_calendar_day }
 import ./history { Action, Event }
 import ./observation { Failure, corrected }
 import ./policy { Name }
 
 pub spec fn fits(archive: Archive, event: Event) -> Bool {
-  is_in_calendar(archive, event.date.day_number()) and names_fit(archive, event.action)
+  accepts_day(archive, event.date.day_number()) and names_fit(archive, event.action)
 }
 
 // The day isn't backdated, or after the real day.
@@ -16,11 +16,12 @@ pub spec fn can_reach(archive: Archive, day: Day) -> Bool {
   day >= archive.today and if archive.real_day is some(real) { day <= real }
 }
 
-// Nor is it so late that the policy's limits would pass the year 9999.
-pub spec fn is_in_calendar(archive: Archive, day: Day) -> Bool {
+// An event may have this date: the archive can reach it, and the policy's limits, counted from it,
+// don't pass the year 9999.
+pub spec fn accepts_day(archive: Archive, day: Day) -> Bool {
   can_reach(archive, day)
-    and day + archive.policy.outer_limit_days <= last_day
-    and day + archive.policy.request_days <= last_day
+    and day + archive.policy.outer_limit_days <= last_calendar_day
+    and day + archive.policy.request_days <= last_calendar_day
 }
 
 pub spec fn names_fit(archive: Archive, action: Action) -> Bool {

@@ -4,8 +4,8 @@ part proofs/replay
 import json { Json }
 import time
 import ./archive { Archive, Problem }
+import ./declined { Declined }
 import ./history { Action, Event }
-import ./observation { Declined }
 import ./policy { Policy }
 import ./recording { delivered_on, fits }
 import ./report { Report, is_early }

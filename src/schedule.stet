@@ -72,16 +72,16 @@ pub spec fn is_scheduled(observation: Observation, sets: Sets, policy: Policy, t
 
 // Each public dataset has the date that it had, or has just been released on such a day.
 pub spec fn releases_only_due(
-  was: Observations,
-  now: Observations,
+  old_observations: Observations,
+  observations: Observations,
   sets: Sets,
   policy: Policy,
   today: Day,
 ) -> Bool {
-  every name, observation in now {
+  every name, observation in observations {
     every at, attempt in observation.attempts {
       if attempt.dataset is some(dataset) and dataset.release <= today {
-        was.get(name)?.attempts.get(at)?.dataset == dataset
+        old_observations.get(name)?.attempts.get(at)?.dataset == dataset
           or (dataset.release == today and may_release(observation, dataset, sets, policy))
       }
     }
@@ -89,11 +89,15 @@ pub spec fn releases_only_due(
 }
 
 // Every dataset is still here, and is released on the day that it was to be, or up to `days` later.
-pub spec fn delays_at_most(was: Observations, now: Observations, days: Int) -> Bool {
-  every name, observation in was {
+pub spec fn delays_at_most(
+  old_observations: Observations,
+  observations: Observations,
+  days: Int,
+) -> Bool {
+  every name, observation in old_observations {
     every at, attempt in observation.attempts {
       if attempt.dataset is some(before) {
-        now.get(name)?.attempts.get(at)?.dataset is some(after)
+        observations.get(name)?.attempts.get(at)?.dataset is some(after)
           and before.release <= after.release <= before.release + days
       }
     }
@@ -251,16 +255,16 @@ fn due_day(observation: Observation, sets: Sets, policy: Policy) -> Day {
 
 // An observation's schedule depends only on its own sets.
 pub proof fn other_sets_move_nothing(
-  was: Sets,
-  now: Sets,
+  old_sets: Sets,
+  sets: Sets,
   observations: Observations,
   policy: Policy,
   today: Day,
 ) {
   claim every _, observation in observations {
-    if is_scheduled(observation, was, policy, today)
-        and (every name, _ in observation.sets { now.get(name) == was.get(name) }) {
-      is_scheduled(observation, now, policy, today)
+    if is_scheduled(observation, old_sets, policy, today)
+        and (every name, _ in observation.sets { sets.get(name) == old_sets.get(name) }) {
+      is_scheduled(observation, sets, policy, today)
     }
   }
 }
@@ -268,21 +272,26 @@ pub proof fn other_sets_move_nothing(
 // If no set's period grows by more than `days`, no release is delayed by more.
 pub proof fn longer_periods_delay_little(
   old_sets: Sets,
-  was: Observations,
+  old_observations: Observations,
   sets: Sets,
-  now: Observations,
+  observations: Observations,
   days: Int,
   policy: Policy,
   today: Day,
 ) {
-  require days >= 0, only_periods_grew(old_sets, sets, days), only_releases_moved(was, now, today)
-  require every _, observation in was { is_scheduled(observation, old_sets, policy, today) }
-  require every _, observation in now { is_scheduled(observation, sets, policy, today) }
-  require releases_only_due(was, now, sets, policy, today)
+  require days >= 0,
+    only_periods_grew(old_sets, sets, days),
+    only_releases_moved(old_observations, observations, today)
+  require every _, observation in old_observations {
+    is_scheduled(observation, old_sets, policy, today)
+  }
 
-  claim delays_at_most(was, now, days)
+  require every _, observation in observations { is_scheduled(observation, sets, policy, today) }
+  require releases_only_due(old_observations, observations, sets, policy, today)
 
-  prove every _, observation in was {
+  claim delays_at_most(old_observations, observations, days)
+
+  prove every _, observation in old_observations {
     every day: Int, later: Int {
       (if day <= later and is_due(observation.sets, sets, policy, day) {
         is_due(observation.sets, old_sets, policy, later)
@@ -294,28 +303,34 @@ pub proof fn longer_periods_delay_little(
   }
 }
 
-spec fn only_periods_grew(was: Sets, now: Sets, days: Int) -> Bool {
+spec fn only_periods_grew(old_sets: Sets, sets: Sets, days: Int) -> Bool {
   every name: Name {
-    now.has(name) == was.has(name)
-      and if was.has(name) {
-        now[name] == LinkedSet { ..was[name], extended: now[name].extended }
-          and was[name].extended <= now[name].extended <= was[name].extended + days
+    sets.has(name) == old_sets.has(name)
+      and if old_sets.has(name) {
+        sets[name] == LinkedSet { ..old_sets[name], extended: sets[name].extended }
+          and old_sets[name].extended <= sets[name].extended <= old_sets[name].extended + days
       }
   }
 }
 
-pub spec fn only_completions_moved(was: Sets, now: Sets) -> Bool {
+pub spec fn only_completions_moved(old_sets: Sets, sets: Sets) -> Bool {
   every name: Name {
-    now.has(name) == was.has(name)
-      and if was.has(name) {
-        now[name] == LinkedSet { ..was[name], completion: now[name].completion }
+    sets.has(name) == old_sets.has(name)
+      and if old_sets.has(name) {
+        sets[name] == LinkedSet { ..old_sets[name], completion: sets[name].completion }
       }
   }
 }
 
-pub spec fn only_releases_moved(was: Observations, now: Observations, today: Day) -> Bool {
+pub spec fn only_releases_moved(
+  old_observations: Observations,
+  observations: Observations,
+  today: Day,
+) -> Bool {
   every name: Name {
-    now.has(name) == was.has(name)
-      and if was.has(name) { now[name].only_releases_moved(was[name], today) }
+    observations.has(name) == old_observations.has(name)
+      and if old_observations.has(name) {
+        observations[name].only_releases_moved(old_observations[name], today)
+      }
   }
 }

@@ -355,32 +355,21 @@ fn join_all(edit observations: Map<Name, Observation>, names: [Name], set: Name)
   }
 }
 
-spec fn has_joined(
-  old_observations: Map<Name, Observation>,
-  observations: Map<Name, Observation>,
-  names: [Name],
-  set: Name,
-) -> Bool {
+spec fn has_joined(before: Observations, after: Observations, names: [Name], set: Name) -> Bool {
   every name: Name {
     if not names.has(name) {
-      identical(observations.get(name), old_observations.get(name))
+      identical(after.get(name), before.get(name))
     } else {
-      observations.has(name)
-        and observations[name].sets.has(set)
-        and observations[name].waiver(set) is none
-        and observations[name].attempts
-          == (if old_observations.has(name) {
-            old_observations[name].attempts
-          } else {
-            [Attempt {}]
-          })
+      after.has(name)
+        and after[name].sets.has(set)
+        and after[name].waiver(set) is none
+        and after[name].attempts
+          == (if before.has(name) { before[name].attempts } else { [Attempt {}] })
         and every other: Name {
           if other != set {
-            had = old_observations.has(name) and old_observations[name].sets.has(other)
-            observations[name].sets.has(other) == had
-              and if had {
-                observations[name].sets[other] == old_observations[name].sets[other]
-              }
+            had = before.has(name) and before[name].sets.has(other)
+            after[name].sets.has(other) == had
+              and if had { after[name].waiver(other) == before[name].waiver(other) }
           }
         }
     }
@@ -412,7 +401,7 @@ fn Archive.deliver(edit self, delivery: Delivery) -> Declined? {
     @today,
   )
   prove observation.had_unreleased_data(@today)
-  prove every set, _ in observation.sets {
+  prove every set in observation.sets {
     had_unreleased_data(@sets[set].observations, @observations, @today)
   }
 
@@ -581,6 +570,5 @@ pub fn Archive.may_read(self, team: Str, observation: Str, attempt: Int) -> Bool
       and (dataset.release <= @today or @is_owner(team, observation)))
 
   dataset = @dataset(observation, attempt) else return false
-  dataset.is_public(@today)
-    or @observations[observation].sets.any((set, _) => @sets[set].team == team)
+  dataset.is_public(@today) or @observations[observation].sets.any(set => @sets[set].team == team)
 }

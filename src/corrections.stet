@@ -15,9 +15,10 @@ pub spec fn gives_time_to_ask(was: Archive, now: Archive, report: FailureReport)
     and was.policy.earns_repeat.get(failure.cause) != true
     and was.policy.earns_repeat.get(report.cause) == true
 
-  not earns_repeat or every set, waived in observation.sets {
+  not earns_repeat or every set in observation.sets {
     every day: Day {
-      if waived is none and now.today <= day <= now.today + was.policy.request_days {
+      if observation.waiver(set) is none
+          and now.today <= day <= now.today + was.policy.request_days {
         is_owed(now, set, report.observation, day)
       }
     }
@@ -48,7 +49,7 @@ pub spec fn shortens_no_period(was: Archive, now: Archive) -> Bool {
 // Nor is a dataset released any sooner, if the periods of all its sets have begun.
 pub spec fn hastens_no_release(was: Archive, now: Archive) -> Bool {
   every name, observation in was.observations {
-    if every set, _ in observation.sets { has_come(was.sets.get(set)?.completion, now.today) } {
+    if every set in observation.sets { has_come(was.sets.get(set)?.completion, now.today) } {
       every at, attempt in observation.attempts {
         if attempt.dataset is some(before) {
           now.observations.get(name)?.attempts.get(at)?.dataset is some(after)

@@ -13,10 +13,10 @@ import ./schedule { may_release, releases_only_due }
 pub spec fn may_publish(archive: Archive, observation: Observation, day: Int) -> Bool {
   opaque
 
-  has_limit_passed = any set, _ in observation.sets { is_past_limit(archive, set, day) }
+  has_limit_passed = any set in observation.sets { is_past_limit(archive, set, day) }
   has_limit_passed or match archive.policy.shared_release {
-    :earliest => any set, _ in observation.sets { is_access_over(archive, set, day) }
-    :latest => every set, _ in observation.sets { is_access_over(archive, set, day) }
+    :earliest => any set in observation.sets { is_access_over(archive, set, day) }
+    :latest => every set in observation.sets { is_access_over(archive, set, day) }
   }
 }
 
@@ -48,10 +48,10 @@ spec fn is_complete(archive: Archive, set: Name, day: Int) -> Bool {
 // each of its sets, or under `earliest` of one of them, unless that set has waived its access or
 // one of them has reached its limit.
 spec fn had_its_period(archive: Archive, observation: Observation, dataset: Dataset) -> Bool {
-  has_limit_passed = any set, _ in observation.sets { is_past_limit(archive, set, dataset.release) }
+  has_limit_passed = any set in observation.sets { is_past_limit(archive, set, dataset.release) }
   has_limit_passed or match archive.policy.shared_release {
-    :earliest => any set, _ in observation.sets { is_satisfied(archive, set, dataset) }
-    :latest => every set, _ in observation.sets { is_satisfied(archive, set, dataset) }
+    :earliest => any set in observation.sets { is_satisfied(archive, set, dataset) }
+    :latest => every set in observation.sets { is_satisfied(archive, set, dataset) }
   }
 }
 
@@ -119,8 +119,8 @@ pub proof fn no_period_holds_nothing_back(
 
   spec members = archive.observations[name].sets
 
-  claim any set, _ in members { not archive.sets[set].has_no_period() }
+  claim any set in members { not archive.sets[set].has_no_period() }
   claim if archive.policy.shared_release is :earliest {
-    every set, _ in members { not archive.sets[set].has_no_period() }
+    every set in members { not archive.sets[set].has_no_period() }
   }
 }

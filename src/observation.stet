@@ -20,10 +20,14 @@ pub type Observation {
   // The first is the original, and the others are repeats.
   pub readonly attempts: List<Attempt>,
 
-  // The sets that include it, each with the day that it gave up any further attempts.
-  pub readonly sets: Map<Name, Day?>,
+  // The sets that include it, in the order of their links.
+  pub readonly sets: Set<Name>,
+
+  // The sets that have waived its repeat, each with the day that it gave up any further attempts.
+  waivers: Map<Name, Day> = Map(),
 }
   claim @attempts.size >= 1
+  claim every set, _ in @waivers { @sets.has(set) }
 
   // Only the last attempt can be awaited, so there's never more than one open repeat.
   claim every at in 0..@attempts.size - 1 { @attempts[at].failure is not none }
@@ -58,14 +62,16 @@ pub type Status =
   | failed_for_good
 
 pub fn Observation.new(set: Name) -> Observation {
-  Observation { attempts: [Attempt {}], sets: Map.of_pairs([(set, none)]) }
+  Observation { attempts: [Attempt {}], sets: Set.of([set]) }
 }
 
 pub fn Observation.join(edit self, set: Name) {
   require not @sets.has(set)
 
-  @sets[set] = none
+  @sets.add(set)
 }
+
+pub fn Observation.has_waived(self, set: Name) -> Bool { @waivers.has(set) }
 
 pub fn Observation.status(self, policy: Policy) -> Status {
   latest = @attempts[@attempts.size - 1]
@@ -104,7 +110,7 @@ pub fn Observation.correct_cause(
 ) -> Declined? {
   require at < @attempts.size
 
-  claim identical(@sets, old @sets) and @attempts.size == old @attempts.size
+  claim @has_same_sets(old self) and @attempts.size == old @attempts.size
   claim if result is not none { identical(self, old self) }
   claim every other, attempt in @attempts {
     before = (old @attempts)[other]
@@ -157,7 +163,7 @@ pub spec fn corrected(failure: Failure?, cause: Name, policy: Policy, today: Day
 fn Observation.reason_to_decline(self, set: Name, policy: Policy, today: Day) -> Declined? {
   require @sets.has(set)
 
-  if @sets[set] is not none { return :already_waived }
+  if @has_waived(set) { return :already_waived }
   match @status(policy) {
     :awaited | :succeeded => :not_failed
     :repeat_open => :repeat_already_open
@@ -172,13 +178,13 @@ pub fn Observation.request_repeat(edit self, set: Name, policy: Policy, today: D
 
   // It's granted exactly when a set that hasn't waived it asks in time, and the cause qualifies.
   claim (result is none)
-    == (@sets[set] is none
+    == (@waiver(set) is none
       and (old @attempts)[old @attempts.size - 1].failure is some(failure)
       and policy.earns_repeat.get(failure.cause) == true
       and today - failure.day <= policy.request_days)
 
   claim @attempts == if result is none { old @attempts + [Attempt {}] } else { old @attempts }
-  claim identical(@sets, old @sets)
+  claim @has_same_sets(old self)
 
   if @reason_to_decline(set, policy, today) is some(reason) { return reason }
   @attempts.push(Attempt {})
@@ -190,12 +196,12 @@ pub fn Observation.waive_repeat(edit self, set: Name, policy: Policy, today: Day
   require @sets.has(set)
 
   // One set's waiver takes nothing from another.
-  claim @attempts == old @attempts
-  claim every other: Name { other == set or @sets.get(other) == (old @sets).get(other) }
+  claim @attempts == old @attempts and identical(@sets, old @sets)
+  claim every other: Name { other == set or @waiver(other) == (old self).waiver(other) }
 
   reason = @reason_to_decline(set, policy, today)
   if reason is not none and reason != :repeat_already_open { return reason }
-  @sets[set] = today
+  @waivers[set] = today
   none
 }
 
@@ -216,7 +222,12 @@ pub spec fn Observation.is_settled(self, set: Name, policy: Policy, day: Int) ->
 }
 
 // The day that `set` gave up any further attempts.
-pub spec fn Observation.waiver(self, set: Name) -> Day? { @sets.get(set) else none }
+pub spec fn Observation.waiver(self, set: Name) -> Day? { @waivers.get(set) }
+
+// No set has joined since `before`, and none has waived the repeat.
+spec fn Observation.has_same_sets(self, before: Observation) -> Bool {
+  identical(@sets, before.sets) and identical(@waivers, before.waivers)
+}
 
 // The wait ends with the set's waiver, the last day to ask for a repeat, a correction that takes
 // the repeat away, or else the latest attempt's outcome, and never before all the data that's here
@@ -253,7 +264,7 @@ pub fn Observation.settled(self, set: Name, policy: Policy) -> Int? {
 
   claim every day: Int { has_come(result, day) == @is_settled(set, policy, day) }
 
-  var day: Int = @sets[set] else try @outcome_day(policy)
+  var day: Int = @waivers.get(set) else try @outcome_day(policy)
 
   // Data from a failed attempt can arrive late, and it gets the whole period too.
   spec first = day
@@ -300,7 +311,7 @@ pub fn Observation.reschedule(edit self, wanted: Day, today: Day) {
 pub spec fn Observation.only_releases_moved(self, before: Observation, today: Int) -> Bool {
   @keeps_public(before, today)
     and @attempts.size == before.attempts.size
-    and identical(@sets, before.sets)
+    and @has_same_sets(before)
     and every at, attempt in @attempts {
       attempt.failure == before.attempts[at].failure
         and attempt.dataset?.delivered == before.attempts[at].dataset?.delivered

@@ -15,7 +15,7 @@ pub spec fn reaches_a_limit(
 ) -> Bool {
   opaque
 
-  any name, _ in observation.sets {
+  any name in observation.sets {
     sets.has(name) and has_come(sets[name].started, day - policy.outer_limit_days)
   }
 }
@@ -32,12 +32,12 @@ pub fn start_limits(edit sets: Sets, observation: Observation, policy: Policy, t
 
   claim result <= today + policy.outer_limit_days
   claim reaches_a_limit(observation, sets, policy, max(result, today))
-  claim every name, _ in observation.sets {
+  claim every name in observation.sets {
     sets.get(name)?.started is some(day) and result <= day + policy.outer_limit_days
   }
 
   var deadline: Day = today + policy.outer_limit_days
-  for name, _ in observation.sets {
+  for name in observation.sets {
     invariant deadline <= today + policy.outer_limit_days
     invariant deadline == today + policy.outer_limit_days
       or reaches_a_limit(observation, sets, policy, deadline)
@@ -90,7 +90,7 @@ pub spec fn deadlines_are_limits(sets: Sets, observations: Observations, policy:
 
 pub spec fn are_within_limits(sets: Sets, observations: Observations, policy: Policy) -> Bool {
   every _, observation in observations {
-    every set, _ in observation.sets {
+    every set in observation.sets {
       sets.has(set) and every attempt in observation.attempts {
         if attempt.dataset is some(dataset) { is_within_limit(dataset, sets[set], policy) }
       }

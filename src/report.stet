@@ -326,7 +326,7 @@ fn repeat_row(archive: Archive, name: Name, observation: Observation) -> RepeatR
     :earned_repeat(_) | :awaited | :succeeded | :failed_for_good => return none
   }
 
-  sets = observation.sets.filter((_, waived) => waived is none).keys()
+  sets = observation.sets.filter(set => not observation.has_waived(set)).keys()
   if sets.is_empty() { return none }
   failure =
     observation.attempts[failed_attempt - 1].failure else panic("a repeat follows a failure")
@@ -392,9 +392,9 @@ fn owners(archive: Archive, observation: Name) -> List<Name> {
 
   var teams = Set<Name>()
   members = archive.observations[observation].sets
-  for set, _ in members {
+  for set in members {
     invariant every team in teams { archive.is_owner(team, observation) }
-    invariant every done, _ in members { _rest.has(done) or teams.has(archive.sets[done].team) }
+    invariant every done in members { _rest.has(done) or teams.has(archive.sets[done].team) }
 
     teams.add(archive.sets[set].team)
   }

@@ -20,7 +20,7 @@ pub spec fn are_joined(sets: Sets, observations: Observations) -> Bool {
       }
     })
     and every member, observation in observations {
-      every name, _ in observation.sets { sets.has(name) and sets[name].observations.has(member) }
+      every name in observation.sets { sets.has(name) and sets[name].observations.has(member) }
     }
 }
 
@@ -41,12 +41,12 @@ pub spec fn is_completion(
 }
 
 // By `day` access has ended for one of the observation's sets, or under `latest`, for all of them.
-pub spec fn is_due(members: Map<Name, Day?>, sets: Sets, policy: Policy, day: Int) -> Bool {
+pub spec fn is_due(members: Set<Name>, sets: Sets, policy: Policy, day: Int) -> Bool {
   opaque
 
   match policy.shared_release {
-    :earliest => any name, _ in members { sets.has(name) and sets[name].has_ended(policy, day) }
-    :latest => every name, _ in members { sets.has(name) and sets[name].has_ended(policy, day) }
+    :earliest => any name in members { sets.has(name) and sets[name].has_ended(policy, day) }
+    :latest => every name in members { sets.has(name) and sets[name].has_ended(policy, day) }
   }
 }
 
@@ -133,7 +133,7 @@ pub fn update(
 
   var affected = Set.of([changed])
   observation = observations[changed]
-  for set, _ in observation.sets {
+  for set in observation.sets {
     invariant only_completions_moved(old sets, sets)
     invariant affected.has(changed)
     invariant every name, each in sets {
@@ -246,7 +246,7 @@ fn due_day(observation: Observation, sets: Sets, policy: Policy) -> Day {
     (result <= day) == is_due(observation.sets, sets, policy, day)
   }
 
-  ends = observation.sets.map((set, _) => {
+  ends = observation.sets.map(set => {
     (sets[set].term(policy) else panic("a set with private data has a term")).end
   })
 
@@ -263,7 +263,7 @@ pub proof fn other_sets_move_nothing(
 ) {
   claim every _, observation in observations {
     if is_scheduled(observation, old_sets, policy, today)
-        and (every name, _ in observation.sets { sets.get(name) == old_sets.get(name) }) {
+        and (every name in observation.sets { sets.get(name) == old_sets.get(name) }) {
       is_scheduled(observation, sets, policy, today)
     }
   }

@@ -73,7 +73,7 @@ proof fn delivery_keeps_limits(
             policy,
             dataset.deadline,
           )
-          and every name, _ in old_observations[delivery.observation].sets {
+          and every name in old_observations[delivery.observation].sets {
             sets.get(name)?.started is some(day)
               and dataset.deadline <= max(today, day + policy.outer_limit_days)
           })
@@ -112,7 +112,7 @@ spec fn has_grown(
   })
     and every name, observation in old_observations {
       observations.has(name)
-        and (every set, _ in observation.sets { observations[name].sets.has(set) })
+        and (every set in observation.sets { observations[name].sets.has(set) })
         and observations[name].attempts.size >= observation.attempts.size
         and every at, attempt in observation.attempts {
           if attempt.dataset is some(dataset) {

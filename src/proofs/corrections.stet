@@ -47,7 +47,7 @@ pub proof fn kept_periods_keep_releases(was: Archive, now: Archive) {
   claim hastens_no_release(was, now)
 
   prove every _, observation in was.observations {
-    if every set, _ in observation.sets { has_come(was.sets.get(set)?.completion, now.today) } {
+    if every set in observation.sets { has_come(was.sets.get(set)?.completion, now.today) } {
       every day: Int, later: Int {
         if day <= later and is_due(observation.sets, now.sets, now.policy, day) {
           is_due(observation.sets, was.sets, was.policy, later)

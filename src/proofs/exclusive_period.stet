@@ -36,7 +36,7 @@ proof fn due_is_fair(archive: Archive, name: Name, at: Size, dataset: Dataset) {
 
   observation = archive.observations[name]
   day = dataset.release
-  prove every set, _ in observation.sets {
+  prove every set in observation.sets {
     if has_come(archive.sets[set].completion, day - archive.sets[set].period(archive.policy)) {
       day - dataset.delivered >= archive.sets[set].period(archive.policy)
     }
@@ -49,5 +49,5 @@ proof fn due_is_fair(archive: Archive, name: Name, at: Size, dataset: Dataset) {
   }
 
   prove reaches_a_limit(observation, archive.sets, archive.policy, dataset.deadline)
-  prove any set, _ in observation.sets { archive.sets[set].has_ended(archive.policy, day) }
+  prove any set in observation.sets { archive.sets[set].has_ended(archive.policy, day) }
 }

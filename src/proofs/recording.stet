@@ -11,13 +11,11 @@ pub proof fn effect_loses_no_repeat(was: Archive, now: Archive, action: Action) 
 
   if names_fit(was, action) and took_effect(was, now, action) {
     prove every name, observation in was.observations {
-      every set, _ in observation.sets {
-        now.sets.has(set) and now.sets[set].observations.has(name)
-      }
+      every set in observation.sets { now.sets.has(set) and now.sets[set].observations.has(name) }
     }
 
     prove every name, observation in was.observations {
-      every set, _ in observation.sets { now.observations.get(name)?.sets.has(set) == true }
+      every set in observation.sets { now.observations.get(name)?.sets.has(set) == true }
     }
   }
 }

@@ -27,7 +27,7 @@ import ./recording {
   is_private, loses_no_repeat, names_fit, took_effect,
 }
 import ./schedule {
-  Observations, Sets, are_joined, delays_at_most, is_completion, is_scheduled,
+  Change, Observations, Sets, are_joined, delays_at_most, is_completion, is_scheduled,
   longer_periods_delay_little, other_sets_move_nothing, releases_only_due,
 }
 
@@ -321,7 +321,7 @@ fn Archive.link(edit self, link: Link) {
   )
   proof other_sets_move_nothing(old @sets, @sets, @observations, @policy, @today)
   spec joined = @observations
-  schedule.reschedule(@sets, edit @observations, Set.of(link.observations), @policy, @today)
+  schedule.update(edit @sets, edit @observations, :term(link.set), @policy, @today)
 
   // Data that was public before a set's link still is, and no deadline has moved.
   proof releases_keep_limits(@sets, joined, @observations, @policy, @today)
@@ -406,7 +406,7 @@ fn Archive.deliver(edit self, delivery: Delivery) -> Declined? {
   }
 
   proof other_sets_move_nothing(old @sets, @sets, @observations, @policy, @today)
-  schedule.update(edit @sets, edit @observations, delivery.observation, @policy, @today)
+  schedule.update(edit @sets, edit @observations, :attempts(delivery.observation), @policy, @today)
   proof growth_undoes_nothing(old @sets, old @observations, @sets, @observations, @policy, @today)
   proof growth_undoes_nothing(started, arrived, @sets, @observations, @policy, @today)
   none
@@ -420,7 +420,7 @@ fn Archive.report_failure(edit self, report: FailureReport) -> Declined? {
   failure = Failure { day: @today, cause: report.cause }
   declined = @observations[report.observation].report_failure(report.attempt - 1, failure)
   if declined is none {
-    schedule.update(edit @sets, edit @observations, report.observation, @policy, @today)
+    schedule.update(edit @sets, edit @observations, :attempts(report.observation), @policy, @today)
     proof growth_undoes_nothing(old @sets, old @observations, @sets, @observations, @policy, @today)
   }
 
@@ -440,7 +440,7 @@ fn Archive.correct_cause(edit self, report: FailureReport) -> Declined? {
   declined = @observations[report.observation].correct_cause(at, report.cause, @policy, @today)
   if declined is not none { return declined }
 
-  schedule.update(edit @sets, edit @observations, report.observation, @policy, @today)
+  schedule.update(edit @sets, edit @observations, :attempts(report.observation), @policy, @today)
   proof growth_undoes_nothing(old @sets, old @observations, @sets, @observations, @policy, @today)
 
   // No wait ends in the past, so no period that has begun is shortened.
@@ -464,7 +464,7 @@ fn Archive.request_repeat(edit self, repeat: Repeat) -> Declined? {
 
   declined = @observations[repeat.observation].request_repeat(repeat.set, @policy, @today)
   if declined is none {
-    schedule.update(edit @sets, edit @observations, repeat.observation, @policy, @today)
+    schedule.update(edit @sets, edit @observations, :attempts(repeat.observation), @policy, @today)
     proof growth_undoes_nothing(old @sets, old @observations, @sets, @observations, @policy, @today)
   }
 
@@ -478,14 +478,8 @@ fn Archive.waive_repeat(edit self, repeat: Repeat) -> Declined? {
 
   declined = @observations[repeat.observation].waive_repeat(repeat.set, @policy, @today)
   if declined is none {
-    schedule.update_one_set(
-      edit @sets,
-      edit @observations,
-      repeat.observation,
-      repeat.set,
-      @policy,
-      @today,
-    )
+    change = Change.waiver(repeat.observation, repeat.set)
+    schedule.update(edit @sets, edit @observations, change, @policy, @today)
     proof growth_undoes_nothing(old @sets, old @observations, @sets, @observations, @policy, @today)
   }
 
@@ -501,7 +495,7 @@ fn Archive.waive_access(edit self, waiver: AccessWaiver) -> Declined? {
   if @sets[set].waived is not none { return :already_waived }
   @sets[set].waived = @today
   proof other_sets_move_nothing(old @sets, @sets, @observations, @policy, @today)
-  schedule.reschedule(@sets, edit @observations, Set.of(@sets[set].observations), @policy, @today)
+  schedule.update(edit @sets, edit @observations, :term(set), @policy, @today)
 
   // A release that comes forward to today still isn't before any limit's start.
   proof growth_undoes_nothing(old @sets, old @observations, @sets, @observations, @policy, @today)
@@ -532,9 +526,8 @@ fn Archive.extend_access(edit self, extension: Extension) -> Declined? {
   if extension.days > @policy.extension_days - set.extended { return :over_allowance }
 
   set.extended += extension.days
-  names = Set.of(set.observations)
   proof other_sets_move_nothing(old @sets, @sets, @observations, @policy, @today)
-  schedule.reschedule(@sets, edit @observations, names, @policy, @today)
+  schedule.update(edit @sets, edit @observations, :term(extension.set), @policy, @today)
   proof growth_undoes_nothing(old @sets, old @observations, @sets, @observations, @policy, @today)
   proof longer_periods_delay_little(
     old @sets,

@@ -104,22 +104,45 @@ pub spec fn delays_at_most(
   }
 }
 
-// Brings up to date everything that depends on an observation that has changed.
+// What an event has changed, which says how much has to be worked out again.
+pub type Change =
+  | attempts(observation: read Name)                // which all of its sets wait for
+  | waiver(observation: read Name, set: read Name)  // which ends only that set's wait
+  | term(set: read Name)                            // of a set whose completion is up to date
+
+// The change may have moved the day that the set is complete.
+spec fn Change.moves_completion(self, set: Name, observations: Observations) -> Bool {
+  match self {
+    :attempts(name) => observations.has(name) and observations[name].sets.has(set)
+    :waiver(_, waiving) => set == waiving
+    :term(_) => false
+  }
+}
+
+// The change may have moved the observation's release, even if it moves no set's completion.
+spec fn Change.moves_release(self, observation: Name, sets: Sets) -> Bool {
+  match self {
+    :attempts(name) | :waiver(name, _) => observation == name
+    :term(set) => sets.has(set) and sets[set].observations.has(observation)
+  }
+}
+
+// Brings up to date every completion and release that depends on a change.
 pub fn update(
   edit sets: Sets,
   edit observations: Observations,
-  changed: Name,
+  change: Change,
   policy: Policy,
   today: Day,
 ) {
   proved require are_joined(sets, observations)
   proved require every name, set in sets {
-    (observations.has(changed) and observations[changed].sets.has(name))
+    change.moves_completion(name, observations)
       or is_completion(set.completion, name, set, observations, policy)
   }
 
   proved require every name, observation in observations {
-    name == changed or is_scheduled(observation, sets, policy, today)
+    change.moves_release(name, sets) or is_scheduled(observation, sets, policy, today)
   }
 
   claim every name, set in sets {
@@ -130,24 +153,30 @@ pub fn update(
   claim releases_only_due(old observations, observations, sets, policy, today)
   claim only_completions_moved(old sets, sets)
   claim only_releases_moved(old observations, observations, today)
+  claim if change is :term(_) { identical(sets, old sets) }
 
-  var affected = Set.of([changed])
-  observation = observations[changed]
-  for set in observation.sets {
-    invariant only_completions_moved(old sets, sets)
-    invariant affected.has(changed)
-    invariant every name, each in sets {
-      _rest.has(name) or is_completion(each.completion, name, each, observations, policy)
+  var affected: Set<Name> = match change {
+    :attempts(name) | :waiver(name, _) => Set.of([name])
+    :term(set) => Set.of(sets[set].observations)
+  }
+
+  match change {
+    :attempts(name) => {
+      observation = observations[name]
+      for set in observation.sets {
+        invariant only_completions_moved(old sets, sets)
+        invariant affected.has(name) and covers_moved_sets(affected, old sets, sets)
+        invariant every other, each in sets {
+          _rest.has(other) or is_completion(each.completion, other, each, observations, policy)
+        }
+
+        update_completion(edit sets, observations, set, policy, edit affected)
+      }
     }
 
-    invariant every name, each in sets {
-      (old sets).get(name) == each or every member in each.observations { affected.has(member) }
-    }
-
-    day = completion(sets, observations, set, policy)
-    if day == sets[set].completion { continue }
-    sets[set].completion = day
-    affected.extend(sets[set].observations)
+    // The observation's other sets may be many and large, so they mustn't be worked out again.
+    :waiver(_, set) => update_completion(edit sets, observations, set, policy, edit affected)
+    :term(_) => {}
   }
 
   proof other_sets_move_nothing(old sets, sets, observations, policy, today)
@@ -156,43 +185,25 @@ pub fn update(
   reschedule(sets, edit observations, affected, policy, today)
 }
 
-// Like `update`, when the observation has changed for only one of its sets. The others may be many
-// and large, so their completions aren't worked out again.
-pub fn update_one_set(
+// Works out the set's completion again. If that has moved, its observations are `affected`.
+fn update_completion(
   edit sets: Sets,
-  edit observations: Observations,
-  changed: Name,
+  observations: Observations,
   set: Name,
   policy: Policy,
-  today: Day,
+  edit affected: Set<Name>,
 ) {
-  proved require every name, each in sets {
-    name == set or is_completion(each.completion, name, each, observations, policy)
-  }
-
-  proved require are_joined(sets, observations)
-  proved require every name, observation in observations {
-    name == changed or is_scheduled(observation, sets, policy, today)
-  }
-
-  claim every name, each in sets {
-    is_completion(each.completion, name, each, observations, policy)
-  }
-
-  claim every _, observation in observations { is_scheduled(observation, sets, policy, today) }
-  claim releases_only_due(old observations, observations, sets, policy, today)
-  claim only_completions_moved(old sets, sets)
-  claim only_releases_moved(old observations, observations, today)
-
-  var affected = Set.of([changed])
   day = completion(sets, observations, set, policy)
-  if day != sets[set].completion {
-    sets[set].completion = day
-    affected.extend(sets[set].observations)
-  }
+  if day == sets[set].completion { return }
+  sets[set].completion = day
+  affected.extend(sets[set].observations)
+}
 
-  proof other_sets_move_nothing(old sets, sets, observations, policy, today)
-  reschedule(sets, edit observations, affected, policy, today)
+// `names` has the observations of every set that has changed.
+spec fn covers_moved_sets(names: Set<Name>, old_sets: Sets, sets: Sets) -> Bool {
+  every name, set in sets {
+    old_sets.get(name) == set or every member in set.observations { names.has(member) }
+  }
 }
 
 // Returns the day that the set is complete if nothing else happens, or none while it awaits an
@@ -212,7 +223,7 @@ pub fn completion(sets: Sets, observations: Observations, set: Name, policy: Pol
 
 // Moves the private datasets of the named observations to the day that their sets now give.
 // Finding that day takes a look at each of the sets, so `names` is a Set, which has no name twice.
-pub fn reschedule(
+fn reschedule(
   sets: Sets,
   edit observations: Observations,
   names: Set<Name>,

@@ -6,18 +6,18 @@ part proofs/archive
 
 import time
 import ./corrections {
-  backdates_no_set, gives_time_to_ask, hastens_no_release, kept_periods_keep_releases,
-  shortens_no_period, unmoved_past_keeps_periods,
+  backdates_no_set, effect_gives_time_to_ask, gives_time_to_ask, hastens_no_release,
+  kept_periods_keep_releases, shortens_no_period, unmoved_past_keeps_periods,
 }
 import ./dataset { Dataset }
 import ./days { Day, date_of, first_calendar_day, last_calendar_day }
 import ./declined { Declined }
 import ./exclusive_period { due_releases_are_not_early, publishes_nothing_early }
-import ./history { AccessWaiver, Action, Delivery, Event, Extension, FailureReport, Link, Repeat }
+import ./history { AccessWaiver, Action, Delivery, Event, Extension, Link }
 import ./linked_set { LinkedSet, Program }
 import ./observation { Attempt, Failure, Observation }
 import ./outer_limits {
-  all_started_with_data, are_within_limits, deadlines_are_limits, had_unreleased_data,
+  all_started_with_data, are_within_limits, deadlines_are_limits, had_unreleased_data, limits_hold,
   reaches_a_limit, start_limits, with_limit,
 }
 import ./policy { Name, Policy }
@@ -28,7 +28,7 @@ import ./recording {
 }
 import ./schedule {
   Change, Observations, Sets, are_joined, delays_at_most, is_completion, is_scheduled,
-  longer_periods_delay_little, other_sets_move_nothing, releases_only_due,
+  other_sets_move_nothing, releases_only_due,
 }
 
 pub type Archive {
@@ -229,18 +229,17 @@ pub fn Archive.record(edit self, event: Event) -> Declined? fails Problem {
   @check(event.action)
   @advance(event.date)
 
+  // Each of these records one fact, and has `schedule.update` move the dates that depend on it.
   match event.action {
     :link(link) => {
       @link(link)
       none
     }
     :delivery(delivery) => @deliver(delivery)
-    :failure(report) => @report_failure(report)
-    :request_repeat(repeat) => @request_repeat(repeat)
-    :waive_repeat(repeat) => @waive_repeat(repeat)
+    :failure(report) | :correct_cause(report) => @amend(report.observation, event.action)
+    :request_repeat(repeat) | :waive_repeat(repeat) => @amend(repeat.observation, event.action)
     :waive_access(waiver) => @waive_access(waiver)
     :extend_access(extension) => @extend_access(extension)
-    :correct_cause(report) => @correct_cause(report)
   }
 }
 
@@ -294,7 +293,6 @@ fn Archive.link(edit self, link: Link) {
   // Joining private data starts the limit today, and not from its delivery. Public data doesn't.
   has_private_data =
     link.observations.any(name => @observations.get(name)?.has_private_data(@today) == true)
-  prove has_private_data == any name in link.observations { is_private(self, name, @today) }
   @sets[link.set] = LinkedSet {
     team: link.team,
     observations: link.observations,
@@ -304,44 +302,13 @@ fn Archive.link(edit self, link: Link) {
   }
 
   join_all(edit @observations, link.observations, link.set)
-  prove are_joined(@sets, @observations)
   @sets[link.set].completion = schedule.completion(@sets, @observations, link.set, @policy)
-  prove every name, set in @sets {
-    is_completion(set.completion, name, set, @observations, @policy)
-  }
-
-  proof new_set_keeps_limits(
-    old @sets,
-    old @observations,
-    @sets,
-    @observations,
-    link,
-    @policy,
-    @today,
-  )
-  proof other_sets_move_nothing(old @sets, @sets, @observations, @policy, @today)
-  spec joined = @observations
+  proof new_set_keeps_claims(old self, @sets, @observations, link)
   schedule.update(edit @sets, edit @observations, :term(link.set), @policy, @today)
-
-  // Data that was public before a set's link still is, and no deadline has moved.
-  proof releases_keep_limits(@sets, joined, @observations, @policy, @today)
-  proof growth_undoes_nothing(old @sets, old @observations, @sets, @observations, @policy, @today)
-  prove every name, observation in @observations {
-    not (old @observations).has(name)
-      or observation.attempts.size == (old @observations)[name].attempts.size
-  }
-
-  prove every name, observation in @observations {
-    (old @observations).has(name) or observation.attempts.size == 1
-  }
-
-  prove if has_private_data {
-    had_unreleased_data(link.observations, @observations, @today)
-  }
 }
 
 // Adds `set` to each of the named observations, and creates those that are new.
-fn join_all(edit observations: Map<Name, Observation>, names: [Name], set: Name) {
+fn join_all(edit observations: Observations, names: [Name], set: Name) {
   claim has_joined(old observations, observations, names, set)
 
   for at, name in names {
@@ -387,103 +354,68 @@ fn Archive.deliver(edit self, delivery: Delivery) -> Declined? {
 
   deadline = start_limits(edit @sets, observation, @policy, @today)
   observation.deliver(at, Dataset.new(@today, deadline))
-  spec started = @sets
-  spec arrived = @observations
-
-  // The limits hold as soon as the dataset is here, and moving releases doesn't disturb them.
-  proof delivery_keeps_limits(
-    old @sets,
-    old @observations,
-    @sets,
-    @observations,
-    delivery,
-    @policy,
-    @today,
-  )
-  prove observation.had_unreleased_data(@today)
-  prove every set in observation.sets {
-    had_unreleased_data(@sets[set].observations, @observations, @today)
-  }
-
-  proof other_sets_move_nothing(old @sets, @sets, @observations, @policy, @today)
+  proof delivery_keeps_limits(old self, @sets, @observations, delivery)
   schedule.update(edit @sets, edit @observations, :attempts(delivery.observation), @policy, @today)
-  proof growth_undoes_nothing(old @sets, old @observations, @sets, @observations, @policy, @today)
-  proof growth_undoes_nothing(started, arrived, @sets, @observations, @policy, @today)
   none
 }
 
-fn Archive.report_failure(edit self, report: FailureReport) -> Declined? {
-  claim (result is none) == has_effect(old self, :failure(report), @today)
-  claim if result is none { took_effect(old self, self, :failure(report)) }
-  claim if result is not none { identical(self, old self) }
-
-  failure = Failure { day: @today, cause: report.cause }
-  declined = @observations[report.observation].report_failure(report.attempt - 1, failure)
-  if declined is none {
-    schedule.update(edit @sets, edit @observations, :attempts(report.observation), @policy, @today)
-    proof growth_undoes_nothing(old @sets, old @observations, @sets, @observations, @policy, @today)
+// Applies a failure, a correction, or a request or waiver of a repeat, to the named observation.
+fn Archive.amend(edit self, name: Name, action: Action) -> Declined? {
+  proved require match action {
+    :failure(report) | :correct_cause(report) => report.observation == name
+    :request_repeat(repeat) | :waive_repeat(repeat) => repeat.observation == name
+    :link(_) | :delivery(_) | :waive_access(_) | :extend_access(_) => false
   }
 
-  declined
-}
-
-fn Archive.correct_cause(edit self, report: FailureReport) -> Declined? {
-  claim (result is none) == has_effect(old self, :correct_cause(report), @today)
-  claim if result is none { took_effect(old self, self, :correct_cause(report)) }
+  claim (result is none) == has_effect(old self, action, @today)
   claim if result is not none { identical(self, old self) }
-  claim gives_time_to_ask(old self, self, report)
-  claim backdates_no_set(old self, self)
-  claim shortens_no_period(old self, self)
-  claim hastens_no_release(old self, self)
 
-  at = report.attempt - 1
-  declined = @observations[report.observation].correct_cause(at, report.cause, @policy, @today)
-  if declined is not none { return declined }
+  // These are the parts of `took_effect`, as in `link`.
+  claim if result is none { has_the_sets(old self, self, action) }
+  claim if result is none { has_the_periods(old self, self, action) }
+  claim if result is none { has_the_attempts(old self, self, action) }
+  claim if result is none { has_the_waivers(old self, self, action) }
+  claim if result is none { has_the_limits(old self, self, action) }
 
-  schedule.update(edit @sets, edit @observations, :attempts(report.observation), @policy, @today)
-  proof growth_undoes_nothing(old @sets, old @observations, @sets, @observations, @policy, @today)
-
-  // No wait ends in the past, so no period that has begun is shortened.
-  prove every name, observation in @observations {
-    every set: Name, day: Int {
-      if day < @today and observation.is_settled(set, @policy, day) {
-        (old @observations)[name].is_settled(set, @policy, day)
-      }
+  claim if action is :correct_cause(report) { gives_time_to_ask(old self, self, report) } by {
+    if action is :correct_cause(report) and result is none {
+      effect_gives_time_to_ask(old self, self, report)
     }
   }
 
-  proof unmoved_past_keeps_periods(old self, self)
-  proof kept_periods_keep_releases(old self, self)
+  claim if action is :correct_cause(_) {
+    backdates_no_set(old self, self)
+      and shortens_no_period(old self, self)
+      and hastens_no_release(old self, self)
+  } by {
+    if result is none {
+      unmoved_past_keeps_periods(old self, self)
+      kept_periods_keep_releases(old self, self)
+    }
+  }
+
+  edit observation = @observations[name]
+  declined = match action {
+    :failure(report) =>
+      observation.report_failure(report.attempt - 1, Failure { day: @today, cause: report.cause })
+    :correct_cause(report) =>
+      observation.correct_cause(report.attempt - 1, report.cause, @policy, @today)
+    :request_repeat(repeat) => observation.request_repeat(repeat.set, @policy, @today)
+    :waive_repeat(repeat) => observation.waive_repeat(repeat.set, @policy, @today)
+    :link(_) | :delivery(_) | :waive_access(_) | :extend_access(_) => panic("that amends nothing")
+  }
+
+  if declined is not none { return declined }
+
+  change: Change = if action is :waive_repeat(repeat) {
+    :waiver(name, repeat.set)
+  } else {
+    :attempts(name)
+  }
+
+  proof same_data_keeps_limits(old self, @sets, @observations)
+  schedule.update(edit @sets, edit @observations, change, @policy, @today)
   none
-}
-
-fn Archive.request_repeat(edit self, repeat: Repeat) -> Declined? {
-  claim (result is none) == has_effect(old self, :request_repeat(repeat), @today)
-  claim if result is none { took_effect(old self, self, :request_repeat(repeat)) }
-  claim if result is not none { identical(self, old self) }
-
-  declined = @observations[repeat.observation].request_repeat(repeat.set, @policy, @today)
-  if declined is none {
-    schedule.update(edit @sets, edit @observations, :attempts(repeat.observation), @policy, @today)
-    proof growth_undoes_nothing(old @sets, old @observations, @sets, @observations, @policy, @today)
-  }
-
-  declined
-}
-
-fn Archive.waive_repeat(edit self, repeat: Repeat) -> Declined? {
-  claim (result is none) == has_effect(old self, :waive_repeat(repeat), @today)
-  claim if result is none { took_effect(old self, self, :waive_repeat(repeat)) }
-  claim if result is not none { identical(self, old self) }
-
-  declined = @observations[repeat.observation].waive_repeat(repeat.set, @policy, @today)
-  if declined is none {
-    change = Change.waiver(repeat.observation, repeat.set)
-    schedule.update(edit @sets, edit @observations, change, @policy, @today)
-    proof growth_undoes_nothing(old @sets, old @observations, @sets, @observations, @policy, @today)
-  }
-
-  declined
 }
 
 fn Archive.waive_access(edit self, waiver: AccessWaiver) -> Declined? {
@@ -494,15 +426,9 @@ fn Archive.waive_access(edit self, waiver: AccessWaiver) -> Declined? {
   set = waiver.set
   if @sets[set].waived is not none { return :already_waived }
   @sets[set].waived = @today
+  proof same_data_keeps_limits(old self, @sets, @observations)
   proof other_sets_move_nothing(old @sets, @sets, @observations, @policy, @today)
   schedule.update(edit @sets, edit @observations, :term(set), @policy, @today)
-
-  // A release that comes forward to today still isn't before any limit's start.
-  proof growth_undoes_nothing(old @sets, old @observations, @sets, @observations, @policy, @today)
-  prove every name, observation in @observations {
-    observation.only_releases_moved((old @observations)[name], @today)
-  }
-
   none
 }
 
@@ -510,7 +436,10 @@ fn Archive.extend_access(edit self, extension: Extension) -> Declined? {
   claim (result is none) == has_effect(old self, :extend_access(extension), @today)
   claim if result is none { took_effect(old self, self, :extend_access(extension)) }
   claim if result is not none { identical(self, old self) }
-  claim delays_at_most(old @observations, @observations, extension.days)
+  claim delays_at_most(old @observations, @observations, extension.days) by {
+    if result is none { longer_periods_delay_little(old self, self, extension.days) }
+  }
+
   claim if result is some(reason) {
     reason
       == if has_no_access(old self, extension.set, @today) {
@@ -526,18 +455,9 @@ fn Archive.extend_access(edit self, extension: Extension) -> Declined? {
   if extension.days > @policy.extension_days - set.extended { return :over_allowance }
 
   set.extended += extension.days
+  proof same_data_keeps_limits(old self, @sets, @observations)
   proof other_sets_move_nothing(old @sets, @sets, @observations, @policy, @today)
   schedule.update(edit @sets, edit @observations, :term(extension.set), @policy, @today)
-  proof growth_undoes_nothing(old @sets, old @observations, @sets, @observations, @policy, @today)
-  proof longer_periods_delay_little(
-    old @sets,
-    old @observations,
-    @sets,
-    @observations,
-    extension.days,
-    @policy,
-    @today,
-  )
   none
 }
 

@@ -1,4 +1,6 @@
 // Starts each set's outer limit, and defines how the limits bind its datasets.
+part proofs/outer_limits
+
 import ./dataset { Dataset }
 import ./days { Day, has_come }
 import ./linked_set { LinkedSet }
@@ -62,6 +64,21 @@ pub fn start_limits(edit sets: Sets, observation: Observation, policy: Policy, t
 pub spec fn with_limit(set: LinkedSet?, gets_data: Bool, today: Day) -> LinkedSet? {
   before = try set
   if gets_data and before.started is none { LinkedSet { ..before, started: today } } else { before }
+}
+
+// All that an Archive claims of how the limits start, and of how they bind its datasets.
+pub spec fn limits_hold(
+  sets: Sets,
+  observations: Observations,
+  policy: Policy,
+  today: Day,
+) -> Bool {
+  are_within_limits(sets, observations, policy)
+    and all_started_with_data(sets, observations)
+    and deadlines_are_limits(sets, observations, policy)
+    and every _, set in sets {
+      set.linked <= today and if set.started is some(day) { day <= today }
+    }
 }
 
 pub spec fn all_started_with_data(sets: Sets, observations: Observations) -> Bool {

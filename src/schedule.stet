@@ -6,6 +6,7 @@ import ./dataset { Dataset }
 import ./days { Day, has_come }
 import ./linked_set { LinkedSet, shared_end }
 import ./observation { Observation }
+import ./outer_limits { limits_hold, update_keeps_limits }
 import ./policy { Name, Policy }
 
 pub type Sets = Map<Name, LinkedSet>
@@ -135,7 +136,7 @@ pub fn update(
   policy: Policy,
   today: Day,
 ) {
-  proved require are_joined(sets, observations)
+  proved require are_joined(sets, observations), limits_hold(sets, observations, policy, today)
   proved require every name, set in sets {
     change.moves_completion(name, observations)
       or is_completion(set.completion, name, set, observations, policy)
@@ -153,6 +154,10 @@ pub fn update(
   claim releases_only_due(old observations, observations, sets, policy, today)
   claim only_completions_moved(old sets, sets)
   claim only_releases_moved(old observations, observations, today)
+  claim limits_hold(sets, observations, policy, today) by {
+    update_keeps_limits(old sets, old observations, sets, observations, policy, today)
+  }
+
   claim if change is :term(_) { identical(sets, old sets) }
 
   var affected: Set<Name> = match change {
@@ -277,50 +282,6 @@ pub proof fn other_sets_move_nothing(
         and (every name in observation.sets { sets.get(name) == old_sets.get(name) }) {
       is_scheduled(observation, sets, policy, today)
     }
-  }
-}
-
-// If no set's period grows by more than `days`, no release is delayed by more.
-pub proof fn longer_periods_delay_little(
-  old_sets: Sets,
-  old_observations: Observations,
-  sets: Sets,
-  observations: Observations,
-  days: Int,
-  policy: Policy,
-  today: Day,
-) {
-  require days >= 0,
-    only_periods_grew(old_sets, sets, days),
-    only_releases_moved(old_observations, observations, today)
-  require every _, observation in old_observations {
-    is_scheduled(observation, old_sets, policy, today)
-  }
-
-  require every _, observation in observations { is_scheduled(observation, sets, policy, today) }
-  require releases_only_due(old_observations, observations, sets, policy, today)
-
-  claim delays_at_most(old_observations, observations, days)
-
-  prove every _, observation in old_observations {
-    every day: Int, later: Int {
-      (if day <= later and is_due(observation.sets, sets, policy, day) {
-        is_due(observation.sets, old_sets, policy, later)
-      })
-        and if day + days <= later and is_due(observation.sets, old_sets, policy, day) {
-          is_due(observation.sets, sets, policy, later)
-        }
-    }
-  }
-}
-
-spec fn only_periods_grew(old_sets: Sets, sets: Sets, days: Int) -> Bool {
-  every name: Name {
-    sets.has(name) == old_sets.has(name)
-      and if old_sets.has(name) {
-        sets[name] == LinkedSet { ..old_sets[name], extended: sets[name].extended }
-          and old_sets[name].extended <= sets[name].extended <= old_sets[name].extended + days
-      }
   }
 }
 

@@ -1,150 +1,170 @@
 // The lemmas behind an Archive's claims.
+//
+// `was` is the archive before an event. `sets` and `observations` are its fields once the event has
+// recorded its fact, and such a lemma shows what `schedule.update` requires of them.
 part of archive
 
-import ../outer_limits
+import ../outer_limits { growth_undoes_nothing }
+import ../schedule { is_due, only_releases_moved }
 
 // A set that joins private data starts its limit today, which is late enough for all of that data.
-proof fn new_set_keeps_limits(
-  old_sets: Sets,
-  old_observations: Observations,
-  sets: Sets,
-  observations: Observations,
-  link: Link,
-  policy: Policy,
-  today: Day,
-) {
-  require are_within_limits(old_sets, old_observations, policy), not old_sets.has(link.set)
-  require has_joined(old_observations, observations, link.observations, link.set)
-  require every name: Name { name == link.set or sets.get(name) == old_sets.get(name) }
-  require sets.has(link.set) and sets[link.set].linked == today
-  require every name in link.observations {
-    if old_observations.has(name) {
-      every attempt in old_observations[name].attempts {
-        if attempt.dataset is some(dataset) and dataset.release > today {
-          sets[link.set].started == today and dataset.deadline <= today + policy.outer_limit_days
-        }
-      }
-    }
+proof fn new_set_keeps_claims(was: Archive, sets: Sets, observations: Observations, link: Link) {
+  require not was.sets.has(link.set)
+  require has_joined(was.observations, observations, link.observations, link.set)
+  require every name: Name { name == link.set or sets.get(name) == was.sets.get(name) }
+  require sets.get(link.set) is some(set)
+    and set.observations == link.observations
+    and set.linked == was.today
+    and set.started
+      == (if any name in link.observations { is_private(was, name, was.today) } {
+        was.today
+      } else {
+        none
+      })
+    and is_completion(set.completion, link.set, set, observations, was.policy)
+
+  claim are_joined(sets, observations)
+  claim every name, set in sets {
+    is_completion(set.completion, name, set, observations, was.policy)
   }
 
-  claim are_within_limits(sets, observations, policy)
+  claim every name, observation in observations {
+    link.observations.has(name) or is_scheduled(observation, sets, was.policy, was.today)
+  }
+
+  claim limits_hold(sets, observations, was.policy, was.today)
+
+  other_sets_move_nothing(was.sets, sets, observations, was.policy, was.today)
+  growth_undoes_nothing(was.sets, was.observations, sets, observations, was.policy, was.today)
+  prove are_within_limits(sets, observations, was.policy)
+  prove if any name in link.observations { is_private(was, name, was.today) } {
+    had_unreleased_data(link.observations, observations, was.today)
+  }
 }
 
 // A delivery starts the limits of its sets, and its deadline is the first of them.
 proof fn delivery_keeps_limits(
-  old_sets: Sets,
-  old_observations: Observations,
+  was: Archive,
   sets: Sets,
   observations: Observations,
   delivery: Delivery,
-  policy: Policy,
-  today: Day,
 ) {
-  require are_within_limits(old_sets, old_observations, policy),
-    deadlines_are_limits(old_sets, old_observations, policy)
-  require every _, set in old_sets {
-    if set.started is some(day) { day <= today }
-  }
+  require was.observations.has(delivery.observation), observations.has(delivery.observation)
 
-  require old_observations.has(delivery.observation), observations.has(delivery.observation)
+  spec before = was.observations[delivery.observation]
+  spec after = observations[delivery.observation]
+
   require every name: Name {
-    name == delivery.observation or identical(observations.get(name), old_observations.get(name))
+    name == delivery.observation or identical(observations.get(name), was.observations.get(name))
   }
 
-  require identical(
-    observations[delivery.observation].sets,
-    old_observations[delivery.observation].sets,
-  )
   require every name: Name {
-    sets.get(name) == with_limit(
-      old_sets.get(name),
-      old_observations[delivery.observation].sets.has(name),
-      today,
-    )
+    sets.get(name) == with_limit(was.sets.get(name), before.sets.has(name), was.today)
   }
 
-  require every at, attempt in observations[delivery.observation].attempts {
+  require identical(after.sets, before.sets), after.attempts.size == before.attempts.size
+  require delivery.attempt <= after.attempts.size,
+    before.attempts[delivery.attempt - 1].dataset is none
+  require every at, attempt in after.attempts {
+    at == delivery.attempt - 1 or attempt.dataset == before.attempts[at].dataset
+  }
+
+  require after.attempts[delivery.attempt - 1].dataset is some(dataset)
+    and dataset.delivered == was.today
+    and reaches_a_limit(before, sets, was.policy, dataset.deadline)
+    and every name in before.sets {
+      sets.get(name)?.started is some(day)
+        and dataset.deadline <= max(was.today, day + was.policy.outer_limit_days)
+    }
+
+  claim limits_hold(sets, observations, was.policy, was.today)
+  claim every name, observation in observations {
+    name == delivery.observation or is_scheduled(observation, sets, was.policy, was.today)
+  }
+
+  other_sets_move_nothing(was.sets, sets, observations, was.policy, was.today)
+  growth_undoes_nothing(was.sets, was.observations, sets, observations, was.policy, was.today)
+  prove after.had_unreleased_data(was.today)
+  prove every set in after.sets {
+    had_unreleased_data(sets[set].observations, observations, was.today)
+  }
+
+  prove all_started_with_data(sets, observations)
+  prove every name, observation in observations {
+    name == delivery.observation
+      or (was.observations.has(name) and identical(observation, was.observations[name]))
+  }
+
+  prove every name in after.sets { was.sets.has(name) }
+  prove every attempt in after.attempts {
     if attempt.dataset is some(dataset) {
-      old_observations[delivery.observation].attempts.get(at)?.dataset == dataset
-        or (dataset.delivered == today
-          and reaches_a_limit(
-            old_observations[delivery.observation],
-            sets,
-            policy,
-            dataset.deadline,
-          )
-          and every name in old_observations[delivery.observation].sets {
-            sets.get(name)?.started is some(day)
-              and dataset.deadline <= max(today, day + policy.outer_limit_days)
-          })
+      reaches_a_limit(after, sets, was.policy, dataset.deadline)
     }
   }
 
-  claim are_within_limits(sets, observations, policy)
-    and deadlines_are_limits(sets, observations, policy)
+  prove deadlines_are_limits(sets, observations, was.policy)
+  prove are_within_limits(sets, observations, was.policy)
+  prove every name, set in was.sets { set.started is none or sets.get(name) == set }
+  prove every _, observation in was.observations {
+    if observation.has_private_data(was.today) {
+      every set in observation.sets { sets.get(set) == was.sets.get(set) }
+    }
+  }
 }
 
-proof fn releases_keep_limits(
-  sets: Sets,
-  old_observations: Observations,
-  observations: Observations,
-  policy: Policy,
-  today: Day,
-) {
-  require are_within_limits(sets, old_observations, policy),
-    schedule.only_releases_moved(old_observations, observations, today)
-  require every _, set in sets { set.linked <= today }
+// The limits depend only on the datasets, and on each set's link and start.
+proof fn same_data_keeps_limits(was: Archive, sets: Sets, observations: Observations) {
+  require every name: Name {
+    (before, after) = (was.sets.get(name), sets.get(name))
+    after?.observations == before?.observations
+      and after?.linked == before?.linked
+      and after?.started == before?.started
+  }
 
-  claim are_within_limits(sets, observations, policy)
-}
-
-// No delivery is forgotten, no release moves into the past, no set leaves an observation, and no
-// limit starts again.
-spec fn has_grown(
-  old_sets: Sets,
-  old_observations: Observations,
-  sets: Sets,
-  observations: Observations,
-  today: Day,
-) -> Bool {
-  (every name, set in old_sets {
-    sets.has(name) and (set.started is none or sets[name].started == set.started)
-  })
-    and every name, observation in old_observations {
-      observations.has(name)
-        and (every set in observation.sets { observations[name].sets.has(set) })
-        and observations[name].attempts.size >= observation.attempts.size
-        and every at, attempt in observation.attempts {
-          if attempt.dataset is some(dataset) {
-            observations[name].attempts[at].dataset is some(kept)
-              and kept.delivered == dataset.delivered
-              and kept.release >= min(dataset.release, today)
+  require every name: Name {
+    observations.has(name) == was.observations.has(name)
+      and if observations.has(name) {
+        (before, after) = (was.observations[name], observations[name])
+        identical(after.sets, before.sets)
+          and after.attempts.size >= before.attempts.size
+          and every at, attempt in after.attempts {
+            attempt.dataset == before.attempts.get(at)?.dataset
           }
+      }
+  }
+
+  claim limits_hold(sets, observations, was.policy, was.today)
+
+  growth_undoes_nothing(was.sets, was.observations, sets, observations, was.policy, was.today)
+}
+
+// If no set's period grows by more than `days`, no release is delayed by more.
+proof fn longer_periods_delay_little(was: Archive, now: Archive, days: Int) {
+  require identical(now.policy, was.policy), now.today == was.today
+  require days >= 0, only_periods_grew(was.sets, now.sets, days)
+  require only_releases_moved(was.observations, now.observations, now.today)
+  require releases_only_due(was.observations, now.observations, now.sets, now.policy, now.today)
+
+  claim delays_at_most(was.observations, now.observations, days)
+
+  prove every _, observation in was.observations {
+    every day: Int, later: Int {
+      (if day <= later and is_due(observation.sets, now.sets, now.policy, day) {
+        is_due(observation.sets, was.sets, was.policy, later)
+      })
+        and if day + days <= later and is_due(observation.sets, was.sets, was.policy, day) {
+          is_due(observation.sets, now.sets, now.policy, later)
         }
     }
+  }
 }
 
-proof fn growth_undoes_nothing(
-  old_sets: Sets,
-  old_observations: Observations,
-  sets: Sets,
-  observations: Observations,
-  policy: Policy,
-  today: Day,
-) {
-  require has_grown(old_sets, old_observations, sets, observations, today)
-
-  claim every names: List<Name>, day: Int {
-    if day <= today and had_unreleased_data(names, old_observations, day) {
-      had_unreleased_data(names, observations, day)
-    }
-  }
-
-  claim every name, observation in old_observations {
-    every day: Int {
-      if reaches_a_limit(observation, old_sets, policy, day) {
-        reaches_a_limit(observations[name], sets, policy, day)
+spec fn only_periods_grew(old_sets: Sets, sets: Sets, days: Int) -> Bool {
+  every name: Name {
+    sets.has(name) == old_sets.has(name)
+      and if old_sets.has(name) {
+        sets[name] == LinkedSet { ..old_sets[name], extended: sets[name].extended }
+          and old_sets[name].extended <= sets[name].extended <= old_sets[name].extended + days
       }
-    }
   }
 }

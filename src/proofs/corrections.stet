@@ -1,8 +1,16 @@
-// Derives that a correction shortens no period from the fact that it ends no wait in the past.
+// Derives that a correction gives the whole time to ask from what it records, and that it shortens
+// no period from the fact that it ends no wait in the past.
 part of corrections
 
 import ../policy { Name }
+import ../recording { took_effect }
 import ../schedule { is_due, only_completions_moved, releases_only_due }
+
+pub proof fn effect_gives_time_to_ask(was: Archive, now: Archive, report: FailureReport) {
+  require identical(now.policy, was.policy), took_effect(was, now, :correct_cause(report))
+
+  claim gives_time_to_ask(was, now, report)
+}
 
 pub proof fn unmoved_past_keeps_periods(was: Archive, now: Archive) {
   require identical(now.policy, was.policy), only_completions_moved(was.sets, now.sets)

@@ -1,4 +1,6 @@
 // What an archive says on one day: release dates, outstanding repeats and who may read what.
+part last_report/comparison
+
 import json { Json }
 import time
 import ./archive { Archive }
@@ -81,99 +83,6 @@ pub fn Report.of(archive: Archive) -> Report {
     sets: archive.sets.map((name, set) => set_row(archive, name, set)),
     repeats: repeat_rows(archive),
     datasets: dataset_rows(archive),
-  }
-}
-
-// The rows of an earlier report whose datasets were public, and now are private or missing.
-pub data Withdrawal { datasets: List<DatasetRow> }
-
-// Checks that this report takes back nothing that `last` published. Nothing else is compared.
-pub fn Report.check_keeps_public(self, last: Report) fails Withdrawal {
-  claim succeeds == every row in last.datasets { not is_withdrawn(row, self) }
-  claim if fails withdrawal {
-    every row: DatasetRow {
-      withdrawal.datasets.has(row) == (last.datasets.has(row) and is_withdrawn(row, self))
-    }
-  }
-
-  public = public_datasets(@datasets)
-  datasets = last.datasets.filter(row => {
-    row.readers is :everyone and not public.has((row.observation, row.attempt))
-  })
-
-  if not datasets.is_empty() { fail Withdrawal { datasets } }
-}
-
-fn public_datasets(rows: [DatasetRow]) -> Set<(Name, Int)> {
-  claim every name: Name, attempt: Int {
-    result.has((name, attempt)) == shows_public(rows, name, attempt)
-  }
-
-  var public = Set<(Name, Int)>()
-  for row in rows {
-    if row.readers is :everyone { public.add((row.observation, row.attempt)) }
-  }
-
-  public
-}
-
-// The earlier row shows a dataset as public, and the report doesn't.
-pub spec fn is_withdrawn(earlier: DatasetRow, report: Report) -> Bool {
-  earlier.readers is :everyone
-    and not shows_public(report.datasets, earlier.observation, earlier.attempt)
-}
-
-spec fn shows_public(rows: [DatasetRow], observation: Name, attempt: Int) -> Bool {
-  any row in rows {
-    row.observation == observation and row.attempt == attempt and row.readers is :everyone
-  }
-}
-
-// The rows of a report whose datasets are public too early for the report before it.
-pub data EarlyRelease { datasets: List<DatasetRow> }
-
-// Checks that nothing that `last` showed as private is now public from before `last`'s day.
-pub fn Report.check_none_early(self, last: Report) fails EarlyRelease {
-  claim succeeds == every row in @datasets { not is_early(row, last) }
-  claim if fails early {
-    every row: DatasetRow {
-      early.datasets.has(row) == (@datasets.has(row) and is_early(row, last))
-    }
-  }
-
-  private = private_datasets(last.datasets)
-  datasets = @datasets.filter(row => {
-    row.readers is :everyone
-      and row.release < last.today
-      and private.has((row.observation, row.attempt))
-  })
-
-  if not datasets.is_empty() { fail EarlyRelease { datasets } }
-}
-
-fn private_datasets(rows: [DatasetRow]) -> Set<(Name, Int)> {
-  claim every name: Name, attempt: Int {
-    result.has((name, attempt)) == shows_private(rows, name, attempt)
-  }
-
-  var private = Set<(Name, Int)>()
-  for row in rows {
-    if row.readers is :teams(_) { private.add((row.observation, row.attempt)) }
-  }
-
-  private
-}
-
-// The row has its dataset public from before the day on which `last` showed it as private.
-pub spec fn is_early(row: DatasetRow, last: Report) -> Bool {
-  row.readers is :everyone
-    and row.release < last.today
-    and shows_private(last.datasets, row.observation, row.attempt)
-}
-
-spec fn shows_private(rows: [DatasetRow], observation: Name, attempt: Int) -> Bool {
-  any row in rows {
-    row.observation == observation and row.attempt == attempt and row.readers is not :everyone
   }
 }
 

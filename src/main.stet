@@ -1,13 +1,13 @@
 // embargo POLICY HISTORY [--today DATE] [--json] [--last-report FILE]
 import cli
-import embargo { DatasetRow, Event, Policy, Replay, Report, replay }
+import embargo { Replay, replay }
 import io
 import json
-import printf
 import system
 import time
+import ./input_files { BadInput, read_history, read_policy, read_report }
+import ./last_report/refusal { Refusal, check_datasets, check_dates }
 import ./tables
-import ./whole_file
 
 // Replays a history of observations, and reports release dates, repeats and readers.
 data Options {
@@ -23,57 +23,6 @@ Options is cli.Cli {
   history as "HISTORY",
   today as "--today DATE",
   last_report as "--last-report FILE"
-}
-
-// A file could be read, but it's wrong.
-type BadInput { message: Text }
-
-// The report for `today` contradicts the one for `last_report_day`.
-type Refusal {
-  today: time.Date,
-  last_report_day: time.Date,
-  withdrawn: List<DatasetRow> = [],  // public then, and private or missing now
-  early: List<DatasetRow> = [],      // private then, and now public from before that day
-}
-
-// `lines` has each event's line number, since blank lines are skipped.
-data History { events: List<Event> = [], lines: List<Int> = [] }
-
-fn read_history(file: cli.FileOrDash) -> History {
-  var history = History {}, number = 0
-  whole_file.each_line(file.path(), line => {
-    number += 1
-    if line.trim().is_empty() { return }
-    event = Event.parse(line) catch e {
-      // The JSON reader sees one line at a time, so its own line number would mislead.
-      reason = "{e}"
-      fail BadInput { message: "line {number}: {reason.trim_prefix("line 1: ")}" }
-    }
-
-    history.events.push(event)
-    history.lines.push(number)
-  })
-
-  history
-}
-
-// Stops at an event that's too far ahead to be real. The spare day allows for time zones.
-fn History.check_dates(self, today: time.Date, last_report_day: time.Date) fails BadInput {
-  latest = max(today.day_number(), last_report_day.day_number()) + 1
-  at = @events.find_where(event => event.date.day_number() > latest) else return
-  fail BadInput {
-    message: "line {@lines[at]}: {@events[at].date} is more than a day after both this run's day, "
-      + "{today}, and the last report's, {last_report_day}",
-  }
-}
-
-fn read_report(file: cli.File) -> Report {
-  source = whole_file.read(file.path())
-  saved = Replay.parse(source) catch e {
-    fail BadInput { message: "last report: it isn't what --json prints: {e}" }
-  }
-
-  saved.report
 }
 
 fn replay_files(options: Options) -> Replay {
@@ -117,67 +66,20 @@ fn replay_files(options: Options) -> Replay {
     }
   }
 
-  source = whole_file.read(options.policy.path())
-  policy = Policy.parse(source) catch e { fail BadInput { message: "policy: {e}" } }
+  policy = read_policy(options.policy)
   history = read_history(options.history)
   today = options.today else time.date(Clock.now())
   last_report = if options.last_report is some(file) { read_report(file) } else { none }
 
   // This comes first, since the replay would blame the line after a mistyped year.
-  if last_report is some(last) { history.check_dates(today, last.today) }
+  if last_report is some(last) { check_dates(history, today, last.today) }
   replayed = replay(policy, history.events, today) catch e {
     fail BadInput { message: "line {history.lines[e.position]}: {e.problem}" }
   }
 
-  if last_report is some(last) { compare(replayed.report, last) }
+  if last_report is some(last) { check_datasets(replayed.report, last) }
 
   replayed
-}
-
-// Makes both checks, so that one refusal names every dataset.
-fn compare(report: Report, last: Report) fails Refusal {
-  var refusal = Refusal { today: report.today, last_report_day: last.today }
-  report.check_keeps_public(last) catch e { refusal.withdrawn = e.datasets }
-  report.check_none_early(last) catch e { refusal.early = e.datasets }
-  if not refusal.withdrawn.is_empty() or not refusal.early.is_empty() { fail refusal }
-}
-
-// A log line would cut a long list short, so this is for `io.print_error`.
-fn Refusal.explain(self) -> Text {
-  var lines = List<Text>()
-  if not @withdrawn.is_empty() {
-    lines.push(
-      "the last report, of {@last_report_day}, showed these as public, and this run wouldn't:"
-    )
-    lines.append(@withdrawn.map(list_item))
-    lines.push(
-      "To go on, date a late event no earlier than {@last_report_day}, "
-        + "or undo the change to the policy or the history."
-    )
-    if @today < @last_report_day {
-      lines.push("This run is for an earlier day, {@today}, so check that too.")
-    }
-  }
-
-  if not @early.is_empty() {
-    lines.push(
-      "the last report, of {@last_report_day}, showed these as private, "
-        + "and this run would release them before that day:"
-    )
-    lines.append(@early.map(list_item))
-    lines.push("Some lines may be missing from the history, or the policy may have changed.")
-    lines.push(
-      "To go on, restore the lines or the policy, "
-        + "date a late event no earlier than {@last_report_day}, "
-        + "or start a new last report if the earlier release is meant."
-    )
-  }
-
-  lines.join("\n")
-}
-
-fn list_item(row: DatasetRow) -> Text {
-  "  {printf.replace_control_chars(row.observation)} attempt {row.attempt}"
 }
 
 fn main() -> u8 {

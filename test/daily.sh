@@ -1,12 +1,11 @@
 #!/bin/sh
 # Runs the daily routine in README.md with the built program, $PROGRAM. It goes by the real clock.
-set -e
+. "$(dirname "$0")/helpers.sh"
 
-project=$(cd "$(dirname "$0")/.." && pwd)
 sed -n '/^```sh$/,/^```$/p' "$project/README.md" | grep -v '^```' > routine.sh
 mkdir tmp
 ln -s "$PROGRAM" tmp/main
-cp "$project/demo/policy.json" .
+cp "$policy" policy.json
 
 cat > history.jsonl <<'END'
 {"date":"2020-01-01","type":"link","set":"spirals","team":"red","observations":["m31"]}
@@ -19,13 +18,13 @@ cp last.json first.json
 # A refused run leaves the last good report.
 cp history.jsonl whole.jsonl
 head -n 1 whole.jsonl > history.jsonl
-if sh routine.sh 2> errors; then echo "the routine should have been refused"; exit 1; fi
+if sh routine.sh 2> errors; then fail "the routine should have been refused"; fi
 grep -q 'm31 attempt 1' errors
 cmp last.json first.json
 
 # Once the change is undone, the routine goes on from that report, and then from its own.
 cp whole.jsonl history.jsonl
 sh routine.sh
-if cmp -s last.json first.json; then echo "the routine should have saved its report"; exit 1; fi
+if cmp -s last.json first.json; then fail "the routine should have saved its report"; fi
 sh routine.sh
 grep -q '"readers":"everyone"' last.json

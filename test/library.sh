@@ -1,17 +1,16 @@
 #!/bin/sh
 # Adds this library to a new project, as its users would. That project runs the example in
 # README.md, and then tests that it can give every kind of input and read every kind of answer.
-set -e
+. "$(dirname "$0")/helpers.sh"
 
-library=$(cd "$(dirname "$0")/.." && pwd)
 stet new caller tool empty > /dev/null
 cd caller
-stet add "$library" ops/embargo
-cp -R "$library/demo" .
+stet add "$project" ops/embargo
+cp -R "$project/demo" .
 
-sed -n '/^```stet$/,/^```$/p' "$library/README.md" | grep -v '^```' > src/main.stet
+sed -n '/^```stet$/,/^```$/p' "$project/README.md" | grep -v '^```' > src/main.stet
 printed=$(stet run)
-[ "$printed" = "$(printf 'false\n2')" ] || { echo "the example printed: $printed"; exit 1; }
+[ "$printed" = "$(printf 'false\n2')" ] || fail "the example printed: $printed"
 
 cat > src/main.tests <<'END'
 import json

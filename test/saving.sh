@@ -1,9 +1,7 @@
 #!/bin/sh
 # Changes the history while the built program, $PROGRAM, is paused. The run has to report on the old
 # history or the new one. After a save in place, it may instead print nothing and exit with 2.
-set -e
-
-policy=$(cd "$(dirname "$0")/.." && pwd)/demo/policy.json
+. "$(dirname "$0")/helpers.sh"
 
 # Both keep every dataset private, by an extension for each set. The new one has a late entry.
 each() { seq 10000 29999 | sed "s/.*/{\"date\":\"$1\",\"type\":$2}/"; }

@@ -30,6 +30,7 @@ expect_refusal() {
 
 # Runs the program with $1 seconds of processor time.
 run_within() {
-  (ulimit -t "$1"; shift; "$PROGRAM" "$@") ||
-    fail "the replay failed, or ran out of processor time: $*" >&2
+  seconds=$1
+  shift
+  (ulimit -t "$seconds"; "$PROGRAM" "$@") || fail "$*: it failed, or took over $seconds s" >&2
 }

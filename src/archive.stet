@@ -303,6 +303,8 @@ fn Archive.link(edit self, link: Link) {
 
   join_all(edit @observations, link.observations, link.set)
   @sets[link.set].completion = schedule.completion(@sets, @observations, link.set, @policy)
+
+  // The link has left nothing out of date but the releases of this set's data.
   proof new_set_keeps_claims(old self, @sets, @observations, link)
   schedule.update(edit @sets, edit @observations, :term(link.set), @policy, @today)
 }
@@ -354,6 +356,8 @@ fn Archive.deliver(edit self, delivery: Delivery) -> Declined? {
 
   deadline = start_limits(edit @sets, observation, @policy, @today)
   observation.deliver(at, Dataset.new(@today, deadline))
+
+  // The limits hold as soon as the dataset is here, whatever its release turns out to be.
   proof delivery_keeps_limits(old self, @sets, @observations, delivery)
   schedule.update(edit @sets, edit @observations, :attempts(delivery.observation), @policy, @today)
   none
@@ -413,6 +417,7 @@ fn Archive.amend(edit self, name: Name, action: Action) -> Declined? {
     :attempts(name)
   }
 
+  // None of the four delivers anything, so none starts or moves an outer limit.
   proof same_data_keeps_limits(old self, @sets, @observations)
   schedule.update(edit @sets, edit @observations, change, @policy, @today)
   none
@@ -426,6 +431,8 @@ fn Archive.waive_access(edit self, waiver: AccessWaiver) -> Declined? {
   set = waiver.set
   if @sets[set].waived is not none { return :already_waived }
   @sets[set].waived = @today
+
+  // That moves no outer limit, and no release outside this set.
   proof same_data_keeps_limits(old self, @sets, @observations)
   proof other_sets_move_nothing(old @sets, @sets, @observations, @policy, @today)
   schedule.update(edit @sets, edit @observations, :term(set), @policy, @today)
@@ -455,6 +462,8 @@ fn Archive.extend_access(edit self, extension: Extension) -> Declined? {
   if extension.days > @policy.extension_days - set.extended { return :over_allowance }
 
   set.extended += extension.days
+
+  // That moves no outer limit, and no release outside this set.
   proof same_data_keeps_limits(old self, @sets, @observations)
   proof other_sets_move_nothing(old @sets, @sets, @observations, @policy, @today)
   schedule.update(edit @sets, edit @observations, :term(extension.set), @policy, @today)

@@ -184,6 +184,7 @@ pub fn update(
     :term(_) => {}
   }
 
+  // An observation that isn't affected is in no set that has changed.
   proof other_sets_move_nothing(old sets, sets, observations, policy, today)
 
   // This has to wait for all the sets, since a release on a stale date couldn't be undone.

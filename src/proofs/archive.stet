@@ -34,8 +34,11 @@ proof fn new_set_keeps_claims(was: Archive, sets: Sets, observations: Observatio
 
   claim limits_hold(sets, observations, was.policy, was.today)
 
+  // The new set takes nothing from what was here.
   other_sets_move_nothing(was.sets, sets, observations, was.policy, was.today)
   growth_undoes_nothing(was.sets, was.observations, sets, observations, was.policy, was.today)
+
+  // If its limit starts, that's with data that's private, and no deadline is later than its end.
   prove are_within_limits(sets, observations, was.policy)
   prove if any name in link.observations { is_private(was, name, was.today) } {
     had_unreleased_data(link.observations, observations, was.today)
@@ -82,14 +85,17 @@ proof fn delivery_keeps_limits(
     name == delivery.observation or is_scheduled(observation, sets, was.policy, was.today)
   }
 
+  // The new dataset takes nothing from what was here.
   other_sets_move_nothing(was.sets, sets, observations, was.policy, was.today)
   growth_undoes_nothing(was.sets, was.observations, sets, observations, was.policy, was.today)
+
+  // Each limit that starts today does so with this dataset.
   prove after.had_unreleased_data(was.today)
   prove every set in after.sets {
     had_unreleased_data(sets[set].observations, observations, was.today)
   }
 
-  prove all_started_with_data(sets, observations)
+  // Only this observation has a new deadline, which one of its own sets gives.
   prove every name, observation in observations {
     name == delivery.observation
       or (was.observations.has(name) and identical(observation, was.observations[name]))
@@ -102,9 +108,12 @@ proof fn delivery_keeps_limits(
     }
   }
 
+  // `limits_hold` is slow to prove here as a whole.
+  prove all_started_with_data(sets, observations)
   prove deadlines_are_limits(sets, observations, was.policy)
   prove are_within_limits(sets, observations, was.policy)
-  prove every name, set in was.sets { set.started is none or sets.get(name) == set }
+
+  // A set that had private data had already started its limit, so no other release moves.
   prove every _, observation in was.observations {
     if observation.has_private_data(was.today) {
       every set in observation.sets { sets.get(set) == was.sets.get(set) }

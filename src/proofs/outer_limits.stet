@@ -20,6 +20,8 @@ pub proof fn update_keeps_limits(
   claim limits_hold(sets, observations, policy, today)
 
   growth_undoes_nothing(old_sets, old_observations, sets, observations, policy, today)
+
+  // This takes the two moves one at a time, with the releases first.
   prove are_within_limits(old_sets, observations, policy)
 }
 

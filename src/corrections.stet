@@ -1,4 +1,4 @@
-// Rules 10 and 11 of NOTES.md in a team's own terms, for the claims on `Archive.record`.
+// What rules 6 and 9 of NOTES.md say of corrections, for the claims on `Archive.record`.
 part proofs/corrections
 
 import ./archive { Archive }

@@ -2,7 +2,7 @@
 # Runs the daily routine in README.md with the built program, $PROGRAM. It goes by the real clock.
 . "$(dirname "$0")/helpers.sh"
 
-sed -n '/^```sh$/,/^```$/p' "$project/README.md" | grep -v '^```' > routine.sh
+readme_block 'The daily routine' sh > routine.sh
 mkdir tmp
 ln -s "$PROGRAM" tmp/main
 cp "$policy" policy.json

@@ -15,6 +15,11 @@ fail() {
 # Prints a history. $1 is the body of an awk program, which can call the functions in events.awk.
 events() { awk "$(cat "$project/test/events.awk") BEGIN { $1 }"; }
 
+# Prints the code in language $2 from the section of README.md that's headed $1.
+readme_block() {
+  sed -n "/^## $1\$/,/^## /p" "$project/README.md" | sed -n '/^```'"$2"'$/,/^```$/p' | grep -v '^```'
+}
+
 # expect_lines FILE COUNT PATTERN
 expect_lines() {
   found=$(grep -c -- "$3" "$1" || true)

@@ -8,7 +8,7 @@ cd caller
 stet add "$project" ops/embargo
 cp -R "$project/demo" .
 
-sed -n '/^```stet$/,/^```$/p' "$project/README.md" | grep -v '^```' > src/main.stet
+readme_block 'The library' stet > src/main.stet
 printed=$(stet run)
 [ "$printed" = "$(printf 'false\n2')" ] || fail "the example printed: $printed"
 
